@@ -1,0 +1,28 @@
+# Notes
+
+## Open questions
+SPEC.md gives neither the device's HTTP interface nor the support desk's. The ones in README.md were
+chosen here, and have to be checked against the real services. In particular:
+
+- **Does the device keep its numbering through a reboot or a cleared log?** It's assumed to. A
+  restart from 0 in the middle of a run can look like a rollover, and be reported as a gap.
+- **Can the device write 65,536 records or more between two requests, or hold more than 65,536?**
+  It's assumed not to. Sixteen bits can't show a whole extra lap, so a gap would be reported short
+  by a multiple of 65,536.
+- **How fast may the diagnostics endpoint be asked?** The default is a request every 500 ms.
+- **Does the desk honor `Idempotency-Key`?** If it doesn't, an upload that's sent again after a lost
+  reply is filed twice.
+
+## Rules that must always hold
+1. A record's full count agrees with its 16-bit number modulo 65536, and lies within 32768 of the
+   last full count, above or below.
+2. Sequence numbers in the archive strictly increase, and no record appears twice.
+3. Every record that the device served is in the archive, unchanged, and nothing else is.
+4. Every gap between adjacent archived records is reported as an overwritten range, whose size is
+   exactly the number of missing sequence numbers. No archived record is reported as overwritten.
+5. The device is never asked faster than it allows.
+6. The desk never gets part of a log as if it were the whole, and the technician is told that an
+   upload worked only if the desk said so.
+
+## Other rules
+- A number that's exactly 32768 from the last full count is taken to be ahead of it.
