@@ -1,0 +1,28 @@
+fn event(sequence: Int) -> Record { Record { sequence, event: "event {sequence}" } }
+
+fn archive_of(sequences: [Int]) -> Archive {
+  var archive = Archive.new()
+  for sequence in sequences { archive.add(event(sequence)) }
+  archive
+}
+
+test "records that come again are dropped" {
+  expect archive_of([3, 4, 5, 4, 5, 8, 3]).records == [event(3), event(4), event(5), event(8)]
+}
+
+test "two records with the same event and different numbers are both kept" {
+  var archive = Archive.new()
+  for sequence in [1, 2] { archive.add(Record { sequence, event: "door opened" }) }
+  expect archive.records.size == 2
+}
+
+test "another event under a number that's taken is a conflict" {
+  var archive = archive_of([3, 4])
+  expect archive.add(Record { sequence: 4, event: "other" }) fails Conflict { sequence: 4 }
+  expect archive.records == [event(3), event(4)]
+}
+
+test "a record from before the start, or from inside a gap, is a conflict" {
+  expect archive_of([3, 8, 2]) fails Conflict { sequence: 2 }
+  expect archive_of([3, 8, 5]) fails Conflict { sequence: 5 }
+}
