@@ -32,3 +32,44 @@ pub fn Archive.add(edit self, record: Record) {
     fail Conflict { sequence: record.sequence }
   }
 }
+
+// The `size` records from `first` to `last`, inclusive, were overwritten before they could be read.
+pub data Gap { first: Int, last: Int, size: Int }
+
+spec fn lies_between(gap: Gap, before: Record, after: Record) -> Bool {
+  gap.first == before.sequence + 1
+    and gap.last == after.sequence - 1
+    and gap.size == after.sequence - before.sequence - 1
+}
+
+pub fn Archive.gaps(self) -> List<Gap> {
+  // Every gap between adjacent records is reported with its exact size, and nothing else is.
+  claim every i in 1..@records.size {
+    if @records[i].sequence - @records[i - 1].sequence > 1 {
+      any gap in result { lies_between(gap, @records[i - 1], @records[i]) }
+    }
+  }
+
+  claim every gap in result {
+    gap.size > 0 and any i in 1..@records.size { lies_between(gap, @records[i - 1], @records[i]) }
+  }
+
+  // No archived record is called overwritten, and each number is accounted for just once.
+  claim every gap in result {
+    every record in @records { not (gap.first <= record.sequence <= gap.last) }
+  }
+
+  claim if not @records.is_empty() {
+    @records.size + result.sum(gap => gap.size)
+      == @records[@records.size - 1].sequence - @records[0].sequence + 1
+  }
+
+  var gaps = List<Gap>()
+  for i in 1..@records.size {
+    first = @records[i - 1].sequence + 1
+    last = @records[i].sequence - 1
+    if first <= last { gaps.push(Gap { first, last, size: last - first + 1 }) }
+  }
+
+  gaps
+}

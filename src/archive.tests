@@ -26,3 +26,17 @@ test "a record from before the start, or from inside a gap, is a conflict" {
   expect archive_of([3, 8, 2]) fails Conflict { sequence: 2 }
   expect archive_of([3, 8, 5]) fails Conflict { sequence: 5 }
 }
+
+test "an unbroken archive has no gaps" {
+  expect Archive.new().gaps().is_empty()
+  expect archive_of([7]).gaps().is_empty()
+  expect archive_of([65_535, 65_536, 65_537]).gaps().is_empty()
+}
+
+test "each gap is reported with its size" {
+  expect archive_of([3, 5, 6, 65_530, 65_540]).gaps() == [
+    Gap { first: 4, last: 4, size: 1 },
+    Gap { first: 7, last: 65_529, size: 65_523 },
+    Gap { first: 65_531, last: 65_539, size: 9 },
+  ]
+}
