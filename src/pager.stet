@@ -1,0 +1,116 @@
+// Puts the device's pages together into an archive, and decides when the whole log has been read.
+import json { Json }
+import ./archive { Archive, Conflict, Record }
+import ./sequence
+
+// A record as the device serves it.
+pub data Entry is Json { seq: u16, event: Text }
+
+// `newest` is the number of the newest record in the whole log, or none if the log is empty.
+pub data Page is Json { newest: u16?, records: List<Entry> }
+
+// The reasons that a page can't be trusted.
+pub type BadPage = no_newest | nothing_new | out_of_step(seq: u16) | conflict(seq: u16)
+
+BadPage is Shown {
+  fn text(self) -> LogLine {
+    match self {
+      :no_newest => "a page doesn't say which record is the newest"
+      :nothing_new => "a page has no new records, though the log goes on"
+      :out_of_step(seq) =>
+        "record {seq} can't be placed: the log was reset, or moved too far for 16 bits to follow"
+      :conflict(seq) => "record {seq} contradicts the records before it"
+    }
+  }
+}
+
+// `newest` is the count of the device's newest record as of the latest page, and `goal` is what
+// that was at the first page. Paging stops at `goal`, or it could chase a busy device forever.
+pub type Pager { pub readonly archive: Archive, newest: Int, goal: Int }
+  claim not @archive.records.is_empty()
+
+// Whether `record` is `entry`, counted back from the device's newest record.
+spec fn is_served_as(record: Record, entry: Entry, newest: Int) -> Bool {
+  record.event == entry.event
+    and record.sequence.floor_mod(65_536) == entry.seq
+    and newest - 65_536 < record.sequence <= newest
+}
+
+// Starts from the log's first page, or returns none if the log is empty. The device doesn't say how
+// often it has rolled over, so the oldest record's count is its own number.
+pub fn start(page: Page) -> Pager? {
+  claim if succeeds and result is none { page.records.is_empty() }
+  claim if succeeds and result is some(pager) {
+    (every entry in page.records {
+      any record in pager.archive.records { is_served_as(record, entry, pager.newest) }
+    })
+      and every record in pager.archive.records {
+        any entry in page.records { is_served_as(record, entry, pager.newest) }
+      }
+  }
+
+  if page.records.is_empty() and page.newest is none { return none }
+  newest_seq = page.newest else fail BadPage.no_newest
+  oldest = page.records.first() else fail BadPage.nothing_new
+  newest = oldest.seq + sequence.distance(oldest.seq, newest_seq)
+
+  var archive = Archive.new()
+  archive.add(Record { sequence: oldest.seq, event: oldest.event }) catch _ {
+    panic("an empty archive takes any record")
+  }
+
+  add_entries(edit archive, page.records, newest)
+  Pager { archive, newest, goal: newest }
+}
+
+// Adds the page that the device served for `cursor`.
+pub fn Pager.add_page(edit self, page: Page) {
+  // Nothing is lost, nothing is made up, and every page gets further.
+  claim @archive.records.starts_with(old @archive.records)
+  claim if succeeds {
+    every entry in page.records {
+      any record in @archive.records { is_served_as(record, entry, @newest) }
+    }
+  }
+
+  claim every record in @archive.records {
+    (old @archive.records).has(record)
+      or any entry in page.records { is_served_as(record, entry, @newest) }
+  }
+
+  claim if succeeds { @archive.records.size > old @archive.records.size }
+  claim @goal == old @goal
+
+  newest_seq = page.newest else fail BadPage.no_newest
+  @newest += sequence.distance(sequence.wrap(@newest), newest_seq)
+
+  size_before = @archive.records.size
+  add_entries(edit @archive, page.records, @newest)
+  if @archive.records.size == size_before { fail BadPage.nothing_new }
+}
+
+// The number of the last record that was read, which the next page should follow.
+pub fn Pager.cursor(self) -> u16 { sequence.wrap(last_count(@archive)) }
+
+pub fn Pager.is_done(self) -> Bool { last_count(@archive) >= @goal }
+
+fn last_count(archive: Archive) -> Int {
+  require not archive.records.is_empty()
+
+  archive.records[archive.records.size - 1].sequence
+}
+
+fn add_entries(edit archive: Archive, entries: [Entry], newest: Int) {
+  require not archive.records.is_empty()
+
+  for entry in entries {
+    count = sequence.unwrap(last_count(archive), entry.seq)
+
+    // Unwrapping picks the wrong lap after a jump of over 32768. The log holds one lap at most, so
+    // that shows as a count that can't be in the log.
+    if not (newest - sequence.modulus < count <= newest) { fail BadPage.out_of_step(entry.seq) }
+    archive.add(Record { sequence: count, event: entry.event }) catch Conflict(_) {
+      fail BadPage.conflict(entry.seq)
+    }
+  }
+}

@@ -1,0 +1,78 @@
+// A page of the records with these true counts, from a log whose newest record is `newest`.
+fn page_of(counts: [Int], newest: Int) -> Page {
+  Page {
+    newest: u16(newest % 65_536),
+    records: counts.map(count => Entry { seq: u16(count % 65_536), event: "event {count}" }),
+  }
+}
+
+fn started(counts: [Int], newest: Int) -> Pager {
+  start(page_of(counts, newest)) else panic("the log isn't empty")
+}
+
+fn Pager.counts(self) -> List<Int> { @archive.records.map(record => record.sequence) }
+
+test "an empty log has nothing to page" { expect start(Page { newest: none, records: [] }) is none }
+
+test "overlapping pages are joined across a rollover" {
+  var pager = started([65_533, 65_534, 65_535], newest: 65_537)
+  expect not pager.is_done() and pager.cursor() == 65_535
+
+  pager.add_page(page_of([65_535, 65_536], newest: 65_537))
+  expect not pager.is_done() and pager.cursor() == 0
+
+  pager.add_page(page_of([65_535, 65_536, 65_537], newest: 65_537))
+  expect pager.is_done() and pager.counts() == [65_533, 65_534, 65_535, 65_536, 65_537]
+}
+
+test "paging stops at the record that was newest when it began" {
+  var pager = started([1, 2], newest: 3)
+  pager.add_page(page_of([3, 4], newest: 900))
+  expect pager.is_done() and pager.counts() == [1, 2, 3, 4]
+}
+
+test "paging stops even if that record has been overwritten" {
+  var pager = started([1, 2], newest: 3)
+  pager.add_page(page_of([50, 51], newest: 52))
+  expect pager.is_done() and pager.counts() == [1, 2, 50, 51]
+}
+
+test "a log of a whole lap isn't taken for one that's been read" {
+  expect not started([7, 8], newest: 7 + 65_535).is_done()
+}
+
+test "a jump of 32768 is followed, and a longer one is refused" {
+  var pager = started([1, 2], newest: 3)
+  pager.add_page(page_of([32_770], newest: 32_772))
+  expect pager.counts() == [1, 2, 32_770]
+
+  pager = started([1, 2], newest: 3)
+  expect pager.add_page(page_of([32_771], newest: 32_773)) fails :out_of_step(32_771)
+}
+
+test "a record from the next lap isn't taken for the one that it overwrote" {
+  var pager = started([1, 2], newest: 60_000)
+  expect pager.add_page(page_of([65_539, 65_540], newest: 65_600)) fails :out_of_step(3)
+}
+
+test "a log that starts again is refused" {
+  var pager = started([500, 501], newest: 900)
+  expect pager.add_page(page_of([0, 1], newest: 1)) fails :out_of_step(0)
+}
+
+test "a page that gets no further is refused" {
+  var pager = started([1, 2], newest: 9)
+  expect pager.add_page(page_of(each([], [1, 2]), newest: 9)) fails :nothing_new
+  expect start(page_of([], newest: 9)) fails :nothing_new
+}
+
+test "a page that contradicts itself or an earlier one is refused" {
+  expect start(page_of([1, 3, 2], newest: 9)) fails :conflict(2)
+  expect start(page_of([1, 2, 3], newest: 2)) fails :out_of_step(3)
+  expect start(Page { ..page_of([1], newest: 1), newest: none }) fails :no_newest
+
+  var pager = started([1, 2], newest: 9)
+  rewritten = Page { newest: 9, records: [Entry { seq: 2, event: "other" }] }
+  expect pager.add_page(rewritten) fails :conflict(2)
+  expect pager.add_page(Page { newest: none, records: [] }) fails :no_newest
+}
