@@ -1,0 +1,170 @@
+// These tests page a scripted device over simulated sockets.
+import client
+import fake_net
+import test_peers { Step, response_steps, with_peers }
+import ./archive { Gap, Record }
+import ./fake_flash { Flash, event_of }
+
+with fake_net, Http = client.new_pool(quiet: true)
+
+data Request { at_ms: Int, path: Text }
+data Outcome { archive: Archive?, requests: List<Request> }
+
+// Reads the log of a device that's asked every 500 ms. `answer` gets each request's position and
+// its cursor.
+fn read_from(answer: fn(Int, Int?) -> List<Step>) -> Outcome {
+  var requests = List<Request>()
+  run = with_peers(
+    1h,
+    [test_peers.Server { port: 80 }],
+    [],
+    (event, received) => {
+      message = test_peers.read_http_message(edit received) else return []
+      path = message.split(' ').get(1) else panic("a request has a path")
+      requests.push(Request { at_ms: event.at_ms, path })
+      answer(requests.size - 1, path.strip_prefix("/log?after=")?.to_int())
+    },
+    () => archive_or_none(),
+  )
+
+  Outcome { archive: run.result else panic("paging ends"), requests }
+}
+
+fn archive_or_none() -> Archive? {
+  at("http://device:80", 500ms).read_log() catch _ { none }
+}
+
+fn read_flash(edit flash: Flash) -> Outcome {
+  read_from((_, after) => response_steps(20, 200, flash.serve(after)))
+}
+
+fn Outcome.counts(self) -> List<Int>? {
+  @archive.map(archive => archive.records.map(record => record.sequence))
+}
+
+fn Outcome.pauses_ms(self) -> List<Int> {
+  List.filled_by(@requests.size - 1, i => @requests[i + 1].at_ms - @requests[i].at_ms)
+}
+
+test "a device that rolls over and overwrites records between requests" {
+  var flash = Flash { oldest: 65_528, size: 14, page_size: 3, overlap: 1, writes: [0, 10] }
+  outcome = read_flash(edit flash)
+  expect outcome.requests.map(request => request.path)
+    == ["/log", "/log?after=65530", "/log?after=65533", "/log?after=4"]
+  expect outcome.counts() == [
+    65_528, 65_529, 65_530, 65_531, 65_532, 65_533, 65_538, 65_539, 65_540, 65_541, 65_542, 65_543,
+  ]
+  expect outcome.archive?.gaps() == [Gap { first: 65_534, last: 65_537, size: 4 }]
+}
+
+test "an empty log takes one request" {
+  var flash = Flash { oldest: 0, size: 0 }
+  outcome = read_flash(edit flash)
+  expect outcome.counts() == [] and outcome.requests.size == 1
+}
+
+type Small = Int where 1 <= it <= 12
+type Burst = few(Small) | idle | flood(Small)
+
+// A flood comes close to the longest jump that can be followed.
+table record_count(burst: Burst) -> Int {
+  :few(n)   => n
+  :idle     => 0
+  :flood(n) => 32_768 - n
+}
+
+test "the archive has just what the device served" (
+  laps: u8,
+  before_rollover: Small,
+  pages: Small,
+  page_size: Small,
+  overlap: Small,
+  bursts: List<Burst>,
+) {
+  oldest = (Int(laps) + 1) * 65_536 - before_rollover
+  size = pages * page_size + 1
+  writes = bursts.map(record_count)
+  var flash = Flash { oldest, size, page_size, overlap: overlap - 1, writes }
+  outcome = read_flash(edit flash)
+
+  served = Set.of(flash.served).keys().sorted()
+  expect outcome.archive?.records
+    == served.map(count => Record { sequence: count - Int(laps) * 65_536, event: event_of(count) })
+  expect served[0] == oldest and served[served.size - 1] >= oldest + size - 1
+  expect outcome.pauses_ms().all(pause => pause >= 500)
+}
+
+test "a request that fails is tried again, and no sooner than the rate allows" {
+  var flash = Flash { oldest: 1, size: 8 }
+  failure = each(
+    response_steps(0, 500, ""),
+    response_steps(0, 503, ""),
+    [Step { action: :reset }],
+    [Step { action: :close }],
+    [
+      test_peers.send(0, "HTTP/1.1 200 OK\r\ncontent-length: 90\r\n\r\n\{"),
+      Step { action: :close },
+    ],
+    List<Step>(),
+  )
+  outcome = read_from((position, after) => {
+    if position is 1 | 2 { return copy failure }
+    response_steps(0, 200, flash.serve(after))
+  })
+
+  expect outcome.counts() == [1, 2, 3, 4, 5, 6, 7, 8] and outcome.requests.size == 4
+  expect outcome.pauses_ms().all(pause => pause >= 500)
+}
+
+test "a device that drops a kept connection isn't asked again at once" {
+  var flash = Flash { oldest: 1, size: 8 }
+  outcome = read_from((position, after) => {
+    if position == 1 { return [Step { action: each(:close, :reset) }] }
+    page = flash.serve(after)
+    [test_peers.send(0, "HTTP/1.1 200 OK\r\ncontent-length: {page.size}\r\n\r\n{page}")]
+  })
+
+  expect outcome.counts() == [1, 2, 3, 4, 5, 6, 7, 8]
+  expect outcome.pauses_ms().all(pause => pause >= 500)
+}
+
+test "a device that asks for a wait gets it" {
+  var flash = Flash { oldest: 1, size: 8 }
+  busy = "HTTP/1.1 {each(429, 503)} Busy\r\nretry-after: 90\r\ncontent-length: 0\r\n\r\n"
+  outcome = read_from((position, after) => {
+    if position == 1 { return [test_peers.send(0, busy), Step { action: :close }] }
+    response_steps(0, 200, flash.serve(after))
+  })
+
+  expect outcome.counts() == [1, 2, 3, 4, 5, 6, 7, 8] and outcome.pauses_ms()[1] >= 90_000
+}
+
+test "a device that keeps failing is tried five times, and gives no archive" {
+  var flash = Flash { oldest: 1, size: 8 }
+  outcome = read_from((position, after) => {
+    if position == 0 {
+      response_steps(0, 200, flash.serve(after))
+    } else {
+      response_steps(0, 503, "")
+    }
+  })
+
+  expect outcome.archive is none and outcome.requests.size == 1 + 5
+}
+
+test "a device that ignores the cursor isn't paged forever" {
+  var flash = Flash { oldest: 1, size: 8 }
+  outcome = read_from((_, _) => response_steps(0, 200, flash.serve(none)))
+  expect outcome.archive is none and outcome.requests.size == 2
+}
+
+test "a reply that isn't a page gives no archive" {
+  body = each(
+    "<html>",
+    "\{\}",
+    `{"newest":1,"records":[{"seq":65536,"event":"a"}]}`,
+    `{"newest":-1,"records":[{"seq":1,"event":"a"}]}`,
+    `{"newest":1,"records":[{"seq":1}]}`,
+  )
+  expect read_from((_, _) => response_steps(0, 200, body)).archive is none
+}
