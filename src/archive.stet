@@ -1,7 +1,8 @@
 // The records that have been read, in order, and the gaps between them.
+import json { Json }
 
 // `sequence` is the record's full count.
-pub data Record { sequence: Int, event: Text }
+pub data Record is Json { sequence: Int, event: Text }
 
 pub type Archive { pub readonly records: List<Record> = [] }
   // Sequence numbers strictly increase, so no record appears twice.
@@ -34,7 +35,7 @@ pub fn Archive.add(edit self, record: Record) {
 }
 
 // The `size` records from `first` to `last`, inclusive, were overwritten before they could be read.
-pub data Gap { first: Int, last: Int, size: Int }
+pub data Gap is Json { first: Int, last: Int, size: Int }
 
 spec fn lies_between(gap: Gap, before: Record, after: Record) -> Bool {
   gap.first == before.sequence + 1

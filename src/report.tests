@@ -1,0 +1,35 @@
+import ./archive { Record }
+
+fn archive_of(records: [Record]) -> Archive {
+  var archive = Archive.new()
+  for record in records { archive.add(record) }
+  archive
+}
+
+test "the archive has a line for each record, and the summary a range for each gap" {
+  archive = archive_of([
+    Record { sequence: 65_534, event: "boot" },
+    Record { sequence: 65_538, event: "two\nlines" },
+    Record { sequence: 65_540, event: "" },
+  ])
+  expect archive_lines(archive).split('\n').list() == [
+    `{"sequence":65534,"event":"boot"}`,
+    `{"sequence":65538,"event":"two\nlines"}`,
+    `{"sequence":65540,"event":""}`,
+    "",
+  ]
+  expect summary_json(archive)
+    == `{"records":3,"missing":4,"overwritten":[`
+      + `{"first":65535,"last":65537,"size":3},{"first":65539,"last":65539,"size":1}]}`
+}
+
+test "an empty archive has no lines, and still has a summary" {
+  expect archive_lines(Archive.new()) == ""
+  expect summary_json(Archive.new()) == `{"records":0,"missing":0,"overwritten":[]}`
+}
+
+test "any event reads back from its line" (events: List<Text>) {
+  records = List.filled_by(events.size, i => Record { sequence: i, event: events[i] })
+  lines = archive_lines(archive_of(records)).lines().map(line => json.decode<Record>(line))
+  expect lines == records
+}
