@@ -1,5 +1,62 @@
-import ./sequence
+// flashpager --device URL [--interval DURATION] CASE
+//
+// Reads a device's flash log, and uploads it to a support case. DESK_URL says where the support
+// desk is, and DESK_TOKEN is its token.
+import cli
+import error
+import io
+import settings
+import ./desk
+import ./device
+import ./report
 
-// Write the tool here. `stet doc first tool` has the guide.
+// Uploads a device's flash log to a support case.
+data Options {
+  case_id: CaseId,                    // the support case
+  device: cli.Setting,                // the device's address
+  interval: device.Interval = 500ms,  // the least time between two requests to the device
+}
 
-fn main() {}
+Options is cli.Cli { case_id as "CASE", device as "--device URL" }
+
+type CaseId = Text where not it.is_blank(), "can't be blank"
+
+// The ways that a run can fail.
+table Trouble | exit_code: u8 | message: LogLine {
+  unread      | 1             | "nothing was uploaded, as the log couldn't be read"
+  bad_setting | 2             | "can't start"
+  refused     | 3             | "the archive wasn't uploaded"
+  unconfirmed | 4             | "the desk didn't confirm the upload, so check the case before you try again"
+}
+
+type Failure { trouble: Trouble, cause: LogLine }
+
+fn connect(options: Options) -> (device.Device, desk.Desk) {
+  url = settings.parse_url(options.device.setting())
+    else fail error.other("--device must be an http or https URL")
+  (device.at(url, options.interval), desk.from_env())
+}
+
+fn run(options: Options) {
+  // The desk's settings are checked first, so that a mistake in them doesn't waste a long read.
+  (source, support) = connect(options) catch e {
+    fail Failure { trouble: :bad_setting, cause: "{e}" }
+  }
+
+  archive = source.read_log() catch e { fail Failure { trouble: :unread, cause: "{e}" } }
+  support.upload(options.case_id, archive) catch e {
+    fail Failure { trouble: if e.had_no_effect() { :refused } else { :unconfirmed }, cause: "{e}" }
+  }
+
+  Console.print(report.receipt(report.summarize(archive)))
+}
+
+fn main() -> u8 {
+  options = cli.read<Options>("flashpager") catch e { return cli.report(e) }
+  run(options) catch failure {
+    trouble = failure.trouble
+    return io.report(trouble.exit_code, "flashpager: {trouble.message}: {failure.cause}")
+  }
+
+  0
+}

@@ -25,3 +25,11 @@ pub fn archive_lines(archive: Archive) -> Text {
   for record in archive.records { lines.add("{json.encode(record)}\n") }
   lines
 }
+
+// Returns what the technician is told after an upload.
+pub fn receipt(summary: Summary) -> Text {
+  uploaded = "Uploaded {summary.records.with_noun("record")}"
+  if summary.overwritten.is_empty() { return "{uploaded}, with no gaps." }
+  gaps = summary.overwritten.size.with_noun("gap")
+  "{uploaded}, with {summary.missing.with_noun("record")} overwritten in {gaps}."
+}

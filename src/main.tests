@@ -1,0 +1,149 @@
+// These tests run the real main against a fake device and a fake desk, on a simulated network.
+import multipart
+import server/scenarios {
+  CommandResult, FakeResponse, PeerRequest, Peers, peer_address, run_command, set_peer,
+}
+import ./fake_flash { Flash }
+
+with scenarios
+
+data Upload { case_id: Text, summary: Text, archive: Text }
+
+// By default, the log rolls over, and two records are overwritten after the first page.
+shared type Services {
+  flash: Flash = Flash { oldest: 65_533, size: 5, page_size: 2, overlap: 1, writes: [4] },
+  device_calls: List<Moment> = [],
+  uploads: Map<Text, Upload> = Map(),  // by idempotency key
+}
+
+Services is Peers {
+  fn respond(edit self, request: PeerRequest) -> FakeResponse {
+    if request.peer == "device" {
+      expect request.route == ["GET", "log"] and request.header("authorization") is none
+      @device_calls.push(request.at)
+      return FakeResponse { body: @flash.serve(request.query.get("after")?.to_int()) }
+    }
+
+    expect request.route == ["POST", "uploads"]
+    if request.header("authorization") != "Bearer placeholder-token" {
+      return FakeResponse { status: 401 }
+    }
+
+    key = request.header("idempotency-key") else panic("an upload has a key")
+    upload = read_upload(request) catch e { panic("an upload is a whole form") }
+    expect @uploads.get_or_insert(key, upload) == upload
+    FakeResponse { status: 201 }
+  }
+}
+
+with Peers = Services {}
+
+fn read_upload(request: PeerRequest) -> Upload {
+  form = multipart.read_with_files(request.header("content-type"), request.body)
+  Upload {
+    case_id: form.fields.get("case") else panic("the form has a case"),
+    summary: form.file("summary")?.content.utf8_lossy() else panic("the form has a summary"),
+    archive: form.file("archive")?.content.utf8_lossy() else panic("the form has an archive"),
+  }
+}
+
+fn with_services(scene: fn()) {
+  _ = peer_address("device")  // This creates the peer, so that a test can make it fail.
+  variables: [Str] = ["DESK_URL={peer_address("desk")}", "DESK_TOKEN=placeholder-token"]
+  scenarios.run(main, autostart: false, settings: variables, scene)
+}
+
+fn page_and_upload(before: Str = "", options: Str = "") -> CommandResult {
+  run_command("{before} --device {peer_address("device")} {options} C-1042")
+}
+
+test "the desk gets one form, with the archive and its gaps" {
+  with_services(() => {
+    expect page_and_upload()
+      == CommandResult { stdout: "Uploaded 4 records, with 2 records overwritten in 1 gap.\n" }
+    expect Peers.uploads.values() == [
+      Upload {
+        case_id: "C-1042",
+        summary: `{"records":4,"missing":2,"overwritten":[{"first":65535,"last":65536,"size":2}]}`,
+        archive: `{"sequence":65533,"event":"event 65533"}`
+          + "\n"
+          + `{"sequence":65534,"event":"event 65534"}`
+          + "\n"
+          + `{"sequence":65537,"event":"event 65537"}`
+          + "\n"
+          + `{"sequence":65538,"event":"event 65538"}`
+          + "\n",
+      },
+    ]
+  })
+}
+
+test "an empty log is uploaded as an empty archive"
+    with Peers = Services { flash: Flash { oldest: 0, size: 0 } } {
+  with_services(() => {
+    expect page_and_upload() == CommandResult { stdout: "Uploaded 0 records, with no gaps.\n" }
+    expect Peers.uploads.values().map(upload => upload.archive) == [""]
+  })
+}
+
+test "--interval sets the pace" {
+  with_services(() => {
+    expect page_and_upload(options: "--interval 2m").exit_code == 0
+    expect 2m <= Peers.device_calls[1] - Peers.device_calls[0] <= 2m + 2s
+  })
+}
+
+test "a bad option or setting exits with 2 before the device is asked" {
+  with_services(() => {
+    run = match each(0..6) {
+      0 => run_command("C-1042")
+      1 => run_command("--device device.example C-1042")
+      2 => run_command("--device {peer_address("device")} ' '")
+      3 => page_and_upload(options: "--interval 0s")
+      4 => page_and_upload(before: "DESK_URL=nowhere")
+      else => page_and_upload(before: "DESK_TOKEN=")
+    }
+
+    expect run.exit_code == 2 and Peers.device_calls.is_empty()
+  })
+}
+
+test "a device that can't be read exits with 1, and nothing is uploaded" {
+  with_services(() => {
+    set_peer("device", each(:down, :stall, :drop, :status(404), :status(503)))
+    run = page_and_upload()
+    expect run.exit_code == 1 and run.stdout == "" and Peers.uploads.is_empty()
+  })
+}
+
+test "a device that writes too much to follow exits with 1, and nothing is uploaded"
+    with Peers = Services { flash: Flash { oldest: 0, size: 8, writes: [40_000] } } {
+  with_services(() => {
+    run = page_and_upload()
+    expect run.exit_code == 1 and run.stderr.contains("record 40000 can't be placed")
+    expect Peers.uploads.is_empty()
+  })
+}
+
+test "an upload that certainly didn't happen exits with 3" {
+  with_services(() => {
+    set_peer("desk", each(:down, :status(401), :status(413), :status(429)))
+    run = page_and_upload()
+    expect run.exit_code == 3 and run.stdout == "" and not run.stderr.contains("placeholder-token")
+  })
+}
+
+test "an upload that may have happened exits with 4" {
+  with_services(() => {
+    set_peer("desk", each(:stall, :drop, :status(500)))
+    run = page_and_upload()
+    expect run.exit_code == 4 and run.stdout == "" and run.stderr.contains("check the case")
+  })
+}
+
+test "a desk whose replies come too late files the archive once" {
+  with_services(() => {
+    set_peer("desk", :slow(2m))
+    expect page_and_upload().exit_code == 4 and Peers.uploads.size == 1
+  })
+}
