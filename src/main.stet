@@ -38,6 +38,14 @@ fn connect(options: Options) -> (device.Device, desk.Desk) {
 }
 
 fn run(options: Options) {
+  // Only the archive of a read that finished is uploaded, and success is only reported after that.
+  claim before desk.Desk.upload(_, _, uploaded) {
+    any device.Device.read_log(_) returned whole { whole == uploaded }
+  }
+
+  claim before report.receipt(_) { desk.Desk.upload returned _ }
+  claim if succeeds { desk.Desk.upload returned _ }
+
   // The desk's settings are checked first, so that a mistake in them doesn't waste a long read.
   (source, support) = connect(options) catch e {
     fail Failure { trouble: :bad_setting, cause: "{e}" }

@@ -1,5 +1,7 @@
 // These tests run the real main against a fake device and a fake desk, on a simulated network.
+import json
 import multipart
+import tasks
 import server/scenarios {
   CommandResult, FakeResponse, PeerRequest, Peers, peer_address, run_command, set_peer,
 }
@@ -145,5 +147,53 @@ test "a desk whose replies come too late files the archive once" {
   with_services(() => {
     set_peer("desk", :slow(2m))
     expect page_and_upload().exit_code == 4 and Peers.uploads.size == 1
+  })
+}
+
+// Checks an upload against the fake device's own counts, without any of the program's code.
+fn expect_faithful(upload: Upload) {
+  var counts = List<Int>()
+  for line in upload.archive.lines() {
+    record = json.parse(line)
+    count = record.at("sequence").int()
+    true_count = record.at("event").text().trim_prefix("event ").to_int() else panic("it's a count")
+    expect Peers.flash.served.has(true_count) and true_count % 65_536 == count % 65_536
+    counts.push(true_count)
+    expect true_count - counts[0] == count - counts[0] % 65_536
+  }
+
+  var gap_sizes = List<Int>()
+  for i in 1..counts.size {
+    expect counts[i] > counts[i - 1]
+    if counts[i] > counts[i - 1] + 1 { gap_sizes.push(counts[i] - counts[i - 1] - 1) }
+  }
+
+  summary = json.parse(upload.summary)
+  expect summary.at("overwritten").items().map(gap => gap.at("size").int()) == gap_sizes
+
+  // It isn't cut short: it spans at least all that the log held at the start.
+  expect counts[counts.size - 1] - counts[0] + 1 >= Peers.flash.size
+}
+
+test "whatever fails, the desk gets a true archive at most once, and the exit code is honest" {
+  with_services(() => {
+    run = simulate(() => page_and_upload())
+    expect Peers.uploads.size <= 1
+    if run.exit_code == 0 { expect Peers.uploads.size == 1 }
+    if run.exit_code is 1 | 2 | 3 { expect Peers.uploads.is_empty() }
+
+    expect page_and_upload().exit_code == 0
+    for _, upload in Peers.uploads { expect_faithful(upload) }
+  })
+}
+
+test "two technicians can read one busy device at once"
+    with Peers = Services {
+      flash: Flash { oldest: 65_530, size: 9, page_size: 2, overlap: 1, writes: [1, 3, 0, 5, 2] },
+    } {
+  with_services(() => {
+    runs = simulate(only: [], () => tasks.map_index(2, _ => page_and_upload()))
+    expect runs.all(run => run.exit_code == 0) and Peers.uploads.size == 2
+    for _, upload in Peers.uploads { expect_faithful(upload) }
   })
 }
