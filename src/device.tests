@@ -11,12 +11,15 @@ data Request { at_ms: Int, path: Text }
 data Outcome { archive: Archive?, requests: List<Request> }
 
 // Reads the log of a device that's asked every 500 ms. `answer` gets each request's position and
-// its cursor.
-fn read_from(answer: fn(Int, Int?) -> List<Step>) -> Outcome {
+// its cursor. `dials` says how the first attempts to connect go.
+fn read_from(
+  answer: fn(Int, Int?) -> List<Step>,
+  dials: [fake_net.ConnectOutcome] = [],
+) -> Outcome {
   var requests = List<Request>()
   run = with_peers(
     1h,
-    [test_peers.Server { port: 80 }],
+    [test_peers.Server { port: 80, dials }],
     [],
     (event, received) => {
       message = test_peers.read_http_message(edit received) else return []
@@ -126,6 +129,21 @@ test "a device that drops a kept connection isn't asked again at once" {
 
   expect outcome.counts() == [1, 2, 3, 4, 5, 6, 7, 8]
   expect outcome.pauses_ms().all(pause => pause >= 500)
+}
+
+test "a request that's slow to arrive isn't followed too soon" {
+  var flash = Flash { oldest: 1, size: 8 }
+  outcome = read_from((_, after) => response_steps(0, 200, flash.serve(after)), [:delay(400)])
+  expect outcome.counts() == [1, 2, 3, 4, 5, 6, 7, 8] and outcome.pauses_ms()[0] >= 500
+}
+
+test "a page with no length is read to the close, and refused if it's cut short" {
+  var flash = Flash { oldest: 1, size: 2 }
+  page = flash.serve(none)
+  lost_bytes = each(0, 1)
+  reply = "HTTP/1.0 200 OK\r\n\r\n{page[..page.size - lost_bytes]}"
+  outcome = read_from((_, _) => [test_peers.send(0, reply), Step { action: :close }])
+  expect if lost_bytes == 0 { outcome.counts() == [1, 2] } else { outcome.archive is none }
 }
 
 test "a device that asks for a wait gets it" {
