@@ -26,3 +26,16 @@ chosen here, and have to be checked against the real services. In particular:
 
 ## Other rules
 - A number that's exactly 32768 from the last full count is taken to be ahead of it.
+- Paging stops with the first page that reaches or passes the record that was newest at the first
+  request. Events written after that page are left for the next run.
+- Full counts start afresh in each run, so two archives only agree modulo 65536.
+- Records that were overwritten before the first page aren't a gap, since nothing comes before them.
+- If the next record is over 32768 ahead of the last one read, the run fails rather than guess.
+- An empty log is uploaded as an empty archive.
+- A page or an upload is tried up to five times, after a lost connection, a timeout, or a 429, 500,
+  502, 503 or 504. A page has 10 s and may be up to 16 MiB, and the desk may be silent for a minute.
+- The device's `Retry-After` is obeyed, for up to a day. A desk that asks for minutes of waiting ends
+  the run instead.
+- The pace is kept for each run, so two runs at once ask the device twice as often.
+- The log is held in memory and never saved, so after a failure the next run reads it again, and
+  files a new upload.
