@@ -60,6 +60,20 @@ test "a device that rolls over and overwrites records between requests" {
   expect outcome.archive?.gaps() == [Gap { first: 65_534, last: 65_537, size: 4 }]
 }
 
+test "a log that grows faster than it's read is read to where it first ended" {
+  var flash = Flash { oldest: 65_533, size: 5, room: 900, page_size: 2, writes: [50, 50, 50, 50] }
+  outcome = read_flash(edit flash)
+  expect outcome.counts() == [65_533, 65_534, 65_535, 65_536, 65_537, 65_538]
+  expect outcome.archive?.gaps() == []
+}
+
+test "a log that fills up as it's read only loses what didn't fit" {
+  var flash = Flash { oldest: 0, size: 6, room: 10, page_size: 2, writes: [13] }
+  outcome = read_flash(edit flash)
+  expect outcome.counts() == [0, 1, 3, 4, 5, 6]
+  expect outcome.archive?.gaps() == [Gap { first: 2, last: 2, size: 1 }]
+}
+
 test "an empty log takes one request" {
   var flash = Flash { oldest: 0, size: 0 }
   outcome = read_flash(edit flash)
@@ -76,6 +90,24 @@ table record_count(burst: Burst) -> Int {
   :flood(n) => 32_768 - n
 }
 
+// Reads the log, and checks the outcome against the device's own counts.
+fn expect_true_read(edit flash: Flash) {
+  oldest = flash.oldest
+  newest = flash.oldest + flash.size - 1
+  outcome = read_flash(edit flash)
+  expect outcome.pauses_ms().all(pause => pause >= 500)
+  if flash.has_outrun_reader {
+    expect outcome.archive is none
+    return
+  }
+
+  served = Set.of(flash.served).keys().sorted()
+  whole_laps = oldest - oldest % 65_536
+  expect outcome.archive?.records
+    == served.map(count => Record { sequence: count - whole_laps, event: event_of(count) })
+  expect served[0] == oldest and served[served.size - 1] >= newest
+}
+
 test "the archive has just what the device served" (
   laps: u8,
   before_rollover: Small,
@@ -88,13 +120,40 @@ test "the archive has just what the device served" (
   size = pages * page_size + 1
   writes = bursts.map(record_count)
   var flash = Flash { oldest, size, page_size, overlap: overlap - 1, writes }
-  outcome = read_flash(edit flash)
+  expect_true_read(edit flash)
+  expect not flash.has_outrun_reader
+}
 
-  served = Set.of(flash.served).keys().sorted()
-  expect outcome.archive?.records
-    == served.map(count => Record { sequence: count - Int(laps) * 65_536, event: event_of(count) })
-  expect served[0] == oldest and served[served.size - 1] >= oldest + size - 1
-  expect outcome.pauses_ms().all(pause => pause >= 500)
+test "a log that grows is read truly, and only refused if 16 bits can't follow it" (
+  before_rollover: Small,
+  size: Small,
+  room: List<Burst>,
+  page_size: Small,
+  overlap: Small,
+  bursts: List<Burst>,
+) {
+  var flash = Flash {
+    oldest: 65_536 - before_rollover,
+    size,
+    room: min(room.sum(record_count), 65_536 - size),
+    page_size,
+    overlap: overlap - 1,
+    writes: bursts.map(record_count),
+  }
+
+  expect_true_read(edit flash)
+}
+
+test "a device that has given the cursor's number to a newer record gives no archive" {
+  var flash = Flash {
+    oldest: 65_535,
+    size: 4,
+    room: 32_767,
+    page_size: 1,
+    writes: [32_767, 32_767],
+  }
+
+  expect read_flash(edit flash).archive is none
 }
 
 test "a request that fails is tried again, and no sooner than the rate allows" {

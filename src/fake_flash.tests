@@ -3,33 +3,46 @@
 import json
 
 pub data Flash {
-  oldest: Int,             // the count of the oldest record
-  size: Int,               // how many records it holds. Each new one overwrites the oldest
-  page_size: Int = 4,      // not counting the overlap
-  overlap: Int = 0,        // how many records before the cursor a page repeats
+  oldest: Int,  // the count of the oldest record
+  size: Int,  // how many records it holds
+  room: Int = 0,  // how many more fit. After that, each new one overwrites the oldest
+  page_size: Int = 4,  // not counting the overlap
+  overlap: Int = 0,  // how many records before the cursor a page repeats
   writes: List<Int> = [],  // how many records are written after each page in turn
   served: List<Int> = [],  // the counts that it has put in pages
+  has_outrun_reader: Bool = false,  // whether it got further ahead than 16 bits can follow
 }
 
 pub fn event_of(count: Int) -> Text { "event {count}" }
 
+fn Flash.newest(self) -> Int { @oldest + @size - 1 }
+
+fn Flash.write(edit self, count: Int) {
+  added = min(count, @room)
+  @room -= added
+  @size += added
+  @oldest += count - added
+}
+
+// Returns the count of the record in the log that has this number.
+fn Flash.find(self, seq: Int) -> Int? {
+  count = @oldest + (seq - @oldest).floor_mod(65_536)
+  if count <= @newest() { count } else { none }
+}
+
 // Returns the JSON of the page that follows the number `after`, and then does the next writes.
 pub fn Flash.serve(edit self, after: Int?) -> Text {
-  end = @oldest + @size
-  var next = @oldest
-  if after is some(seq) {
-    for count in @oldest..end {
-      if count % 65_536 == seq { next = count + 1 }
-    }
-  }
+  next = if after is some(seq) and @find(seq) is some(count) { count + 1 } else { @oldest }
+  first = max(next - @overlap, @oldest)
+  if @served.max() is some(reached) and first > reached + 32_768 { @has_outrun_reader = true }
 
   var records = List<Text>()
-  for count in max(next - @overlap, @oldest)..min(next + @page_size, end) {
+  for count in first..min(next + @page_size, @newest() + 1) {
     records.push(json.object().put("seq", count % 65_536).put("event", event_of(count)).finish())
     @served.push(count)
   }
 
-  if not @writes.is_empty() { @oldest += @writes.remove(0) }
-  newest = if @size == 0 { "null" } else { "{(end - 1) % 65_536}" }
+  newest = if @size == 0 { "null" } else { "{@newest() % 65_536}" }
+  if not @writes.is_empty() { @write(@writes.remove(0)) }
   "\{\"newest\":{newest},\"records\":[{records.join(",")}]\}"
 }
