@@ -9,6 +9,12 @@ chosen here, and have to be checked against the real services. In particular:
 - **Can the device write 65,536 records or more between two requests, or hold more than 65,536?**
   It's assumed not to. Sixteen bits can't show a whole extra lap, so a gap would be reported short
   by a multiple of 65,536.
+- **Can the device write between reading a page's records and reading `newest`?** It's assumed that
+  it can. That matters only for a log of nearly 65,536 records, or a huge burst. If the writes use a
+  number again while it's in the page, the run fails. But a lap is missed, and part of the log is
+  uploaded as the whole, if they use again every number in each of the first two pages, or if over
+  32,768 are written during the first. The replies are then just those of a shorter log. A device
+  that read both under one lock, or sent its log's size, would rule this out.
 - **How fast may the diagnostics endpoint be asked?** The default is a request every 500 ms.
 - **Does the desk honor `Idempotency-Key`?** If it doesn't, an upload that's sent again after a lost
   reply is filed twice.
@@ -27,10 +33,13 @@ chosen here, and have to be checked against the real services. In particular:
 ## Other rules
 - A number that's exactly 32768 from the last full count is taken to be ahead of it.
 - Paging stops with the first page that reaches or passes the record that was newest at the first
-  request. Events written after that page are left for the next run.
+  request, though a log that seems short always gets its second request. Events written after that
+  page are left for the next run.
 - Full counts start afresh in each run, so two archives only agree modulo 65536.
 - Records that were overwritten before the first page aren't a gap, since nothing comes before them.
 - If the next record is over 32768 ahead of the last one read, the run fails rather than guess.
+- So does a run in which the device has given a newer record the cursor's number, or that of one in
+  the page. In a log of a whole lap, that's so whenever the cursor's record is overwritten.
 - An empty log is uploaded as an empty archive.
 - A page or an upload is tried up to five times, after a lost connection, a timeout, or a 429, 500,
   502, 503 or 504. A page has 10 s and may be up to 16 MiB, and the desk may be silent for a minute.

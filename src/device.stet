@@ -24,10 +24,12 @@ pub fn at(url: Url, interval: Interval) -> Device {
 
 // Returns the log from its oldest record to at least the one that was newest at the first request.
 pub fn Device.read_log(self) -> Archive {
-  var progress = pager.start(@api.get_json<Page>("/log")) else return Archive.new()
-  while not progress.is_done() {
-    progress.add_page(@api.get_json<Page>("/log?after={progress.cursor()}"))
-  }
-
+  var progress = pager.start(@read_page(none)) else return Archive.new()
+  while not progress.is_done() { progress.add_page(@read_page(progress.cursor())) }
   progress.archive
+}
+
+fn Device.read_page(self, cursor: u16?) -> Page {
+  seq = cursor else return @api.get_json<Page>("/log")
+  @api.get_json<Page>("/log?after={seq}")
 }

@@ -50,10 +50,10 @@ fn Outcome.pauses_ms(self) -> List<Int> {
 }
 
 test "a device that rolls over and overwrites records between requests" {
-  var flash = Flash { oldest: 65_528, size: 14, page_size: 3, overlap: 1, writes: [0, 10] }
+  var flash = Flash { oldest: 65_528, size: 14, page_size: 3, overlap: 1, writes: [0, 0, 10] }
   outcome = read_flash(edit flash)
   expect outcome.requests.map(request => request.path)
-    == ["/log", "/log?after=65530", "/log?after=65533", "/log?after=4"]
+    == ["/log", "/log", "/log?after=65530", "/log?after=65533", "/log?after=4"]
   expect outcome.counts() == [
     65_528, 65_529, 65_530, 65_531, 65_532, 65_533, 65_538, 65_539, 65_540, 65_541, 65_542, 65_543,
   ]
@@ -93,7 +93,7 @@ table record_count(burst: Burst) -> Int {
 // Reads the log, and checks the outcome against the device's own counts.
 fn expect_true_read(edit flash: Flash) {
   oldest = flash.oldest
-  newest = flash.oldest + flash.size - 1
+  newest = flash.oldest + flash.size - 1 + (flash.writes_in_page.first() else 0)
   outcome = read_flash(edit flash)
   expect outcome.pauses_ms().all(pause => pause >= 500)
   if flash.has_outrun_reader {
@@ -131,14 +131,18 @@ test "a log that grows is read truly, and only refused if 16 bits can't follow i
   page_size: Small,
   overlap: Small,
   bursts: List<Burst>,
+  bursts_in_page: List<Burst>,
 ) {
+  // A flood in the first page is part of what has to be read, so it takes larger pages.
+  scale = if bursts_in_page is [:flood(_), ..] { 1000 } else { 1 }
   var flash = Flash {
     oldest: 65_536 - before_rollover,
     size,
     room: min(room.sum(record_count), 65_536 - size),
-    page_size,
+    page_size: page_size * scale,
     overlap: overlap - 1,
     writes: bursts.map(record_count),
+    writes_in_page: bursts_in_page.map(record_count),
   }
 
   expect_true_read(edit flash)
@@ -156,6 +160,54 @@ test "a device that has given the cursor's number to a newer record gives no arc
   expect read_flash(edit flash).archive is none
 }
 
+// With 4 writes, the first page of this log looks just like the only page of a log of 4 records.
+test "a log near a whole lap, whose first page is overwritten as it's served, gives no archive" {
+  spare = each(0, 3)
+  var flash = Flash {
+    oldest: 65_530,
+    size: 65_536 - spare,
+    overlap: each(0, 1),
+    writes_in_page: [spare + each(1, 3, 4, 5, 12, 32_768 - spare), each(0, 3)],
+  }
+
+  expect read_flash(edit flash).archive is none
+}
+
+test "a log near a whole lap is read whole, if no number is used again while it's in a page" {
+  var flash = Flash { oldest: 65_530, size: 65_533, page_size: 8000, writes_in_page: [3, 7000] }
+  expect_true_read(edit flash)
+  expect not flash.has_outrun_reader
+}
+
+test "a log near a whole lap is read truly or refused, whenever it's written to" (
+  spare: Burst,
+  page_size: Small,
+  bursts: List<Burst>,
+  bursts_in_page: List<Burst>,
+) {
+  var flash = Flash {
+    oldest: 65_530,
+    size: 65_536 - record_count(spare),
+    page_size: page_size * 1000,
+    writes: bursts.map(record_count),
+    writes_in_page: bursts_in_page.map(record_count),
+  }
+
+  // This leaves out the one kind of device that no reader could catch: see the next test.
+  if flash.writes_in_page is [first, second, ..]
+      and min(first, second) >= record_count(spare) + flash.page_size {
+    flash.writes_in_page[1] = 0
+  }
+
+  expect_true_read(edit flash)
+}
+
+test "a whole lap that's outrun in each of its first two pages answers just as a short log does" {
+  var whole = Flash { oldest: 0, size: 65_536, writes_in_page: [4, 4] }
+  var short = Flash { oldest: 0, size: 4, writes: [4] }
+  for _ in 0..2 { expect whole.serve(none) == short.serve(none) }
+}
+
 test "a request that fails is tried again, and no sooner than the rate allows" {
   var flash = Flash { oldest: 1, size: 8 }
   failure = each(
@@ -169,12 +221,13 @@ test "a request that fails is tried again, and no sooner than the rate allows" {
     ],
     List<Step>(),
   )
+  first_failure = each(1, 2)
   outcome = read_from((position, after) => {
-    if position is 1 | 2 { return copy failure }
+    if position - first_failure is 0 | 1 { return copy failure }
     response_steps(0, 200, flash.serve(after))
   })
 
-  expect outcome.counts() == [1, 2, 3, 4, 5, 6, 7, 8] and outcome.requests.size == 4
+  expect outcome.counts() == [1, 2, 3, 4, 5, 6, 7, 8] and outcome.requests.size == 5
   expect outcome.pauses_ms().all(pause => pause >= 500)
 }
 
@@ -218,21 +271,22 @@ test "a device that asks for a wait gets it" {
 
 test "a device that keeps failing is tried five times, and gives no archive" {
   var flash = Flash { oldest: 1, size: 8 }
+  good_pages = each(1, 2)
   outcome = read_from((position, after) => {
-    if position == 0 {
+    if position < good_pages {
       response_steps(0, 200, flash.serve(after))
     } else {
       response_steps(0, 503, "")
     }
   })
 
-  expect outcome.archive is none and outcome.requests.size == 1 + 5
+  expect outcome.archive is none and outcome.requests.size == good_pages + 5
 }
 
 test "a device that ignores the cursor isn't paged forever" {
   var flash = Flash { oldest: 1, size: 8 }
   outcome = read_from((_, _) => response_steps(0, 200, flash.serve(none)))
-  expect outcome.archive is none and outcome.requests.size == 2
+  expect outcome.archive is none and outcome.requests.size == 3
 }
 
 test "a reply that isn't a page gives no archive" {

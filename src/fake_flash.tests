@@ -9,6 +9,7 @@ pub data Flash {
   page_size: Int = 4,  // not counting the overlap
   overlap: Int = 0,  // how many records before the cursor a page repeats
   writes: List<Int> = [],  // how many records are written after each page in turn
+  writes_in_page: List<Int> = [],  // and how many between each page's records and its `newest`
   served: List<Int> = [],  // the counts that it has put in pages
   has_outrun_reader: Bool = false,  // whether it got further ahead than 16 bits can follow
 }
@@ -41,6 +42,9 @@ pub fn Flash.serve(edit self, after: Int?) -> Text {
     records.push(json.object().put("seq", count % 65_536).put("event", event_of(count)).finish())
     @served.push(count)
   }
+
+  if not @writes_in_page.is_empty() { @write(@writes_in_page.remove(0)) }
+  if not records.is_empty() and @newest() - first >= 65_536 { @has_outrun_reader = true }
 
   newest = if @size == 0 { "null" } else { "{@newest() % 65_536}" }
   if not @writes.is_empty() { @write(@writes.remove(0)) }

@@ -26,7 +26,11 @@ BadPage is Shown {
 
 // `newest` is the count of the device's newest record as of the latest page, and `goal` is what
 // that was at the first page. Paging stops at `goal`, or it could chase a busy device forever.
-pub type Pager { pub readonly archive: Archive, newest: Int, goal: Int }
+//
+// A first page can't show that a log is short. If the device writes a few records before it reads
+// `newest`, a log of a whole lap seems to hold just those few. Such a log then seems to begin after
+// its own end, so the pager asks for the oldest records once more before `is_goal_sure`.
+pub type Pager { pub readonly archive: Archive, newest: Int, goal: Int, is_goal_sure: Bool }
   claim not @archive.records.is_empty()
 
 // Whether `record` is `entry`, counted back from the device's newest record.
@@ -60,12 +64,14 @@ pub fn start(page: Page) -> Pager? {
   }
 
   add_entries(edit archive, page.records, newest)
-  Pager { archive, newest, goal: newest }
+
+  // To hide a lap behind more than half a lap, the device would have to write as many in one page.
+  Pager { archive, newest, goal: newest, is_goal_sure: newest - oldest.seq >= sequence.half }
 }
 
 // Adds the page that the device served for `cursor`.
 pub fn Pager.add_page(edit self, page: Page) {
-  // Nothing is lost, nothing is made up, and every page gets further.
+  // Nothing is lost, nothing is made up, and every page that follows a cursor gets further.
   claim @archive.records.starts_with(old @archive.records)
   claim if succeeds {
     every entry in page.records {
@@ -78,7 +84,7 @@ pub fn Pager.add_page(edit self, page: Page) {
       or any entry in page.records { is_served_as(record, entry, @newest) }
   }
 
-  claim if succeeds { @archive.records.size > old @archive.records.size }
+  claim if succeeds and old @is_goal_sure { @archive.records.size > old @archive.records.size }
   claim @goal == old @goal
 
   newest_seq = page.newest else fail BadPage.no_newest
@@ -86,13 +92,20 @@ pub fn Pager.add_page(edit self, page: Page) {
 
   size_before = @archive.records.size
   add_entries(edit @archive, page.records, @newest)
-  if @archive.records.size == size_before { fail BadPage.nothing_new }
+  if page.records.is_empty() or (@is_goal_sure and @archive.records.size == size_before) {
+    fail BadPage.nothing_new
+  }
+
+  @is_goal_sure = true
 }
 
-// The number of the last record that was read, which the next page should follow.
-pub fn Pager.cursor(self) -> u16 { sequence.wrap(last_count(@archive)) }
+// The number of the record that the next page should follow, or none if it should start at the
+// oldest.
+pub fn Pager.cursor(self) -> u16? {
+  if @is_goal_sure { sequence.wrap(last_count(@archive)) } else { none }
+}
 
-pub fn Pager.is_done(self) -> Bool { last_count(@archive) >= @goal }
+pub fn Pager.is_done(self) -> Bool { @is_goal_sure and last_count(@archive) >= @goal }
 
 fn last_count(archive: Archive) -> Int {
   require not archive.records.is_empty()

@@ -6,8 +6,15 @@ fn page_of(counts: [Int], newest: Int) -> Page {
   }
 }
 
-fn started(counts: [Int], newest: Int) -> Pager {
+fn after_first_page(counts: [Int], newest: Int) -> Pager {
   start(page_of(counts, newest)) else panic("the log isn't empty")
+}
+
+// The device serves the same first page again, if it's asked to.
+fn started(counts: [Int], newest: Int) -> Pager {
+  var pager = after_first_page(counts, newest)
+  if pager.cursor() is none { pager.add_page(page_of(counts, newest)) }
+  pager
 }
 
 fn Pager.counts(self) -> List<Int> { @archive.records.map(record => record.sequence) }
@@ -39,6 +46,27 @@ test "paging stops even if that record has been overwritten" {
 
 test "a log of a whole lap isn't taken for one that's been read" {
   expect not started([7, 8], newest: 7 + 65_535).is_done()
+}
+
+test "a log that seems to hold half a lap or less is asked for its oldest records again" {
+  expect after_first_page([7, 8], newest: 7 + 32_767).cursor() is none
+  expect after_first_page([7, 8], newest: 7 + 32_768).cursor() == 8
+
+  var pager = after_first_page([7, 8], newest: 8)
+  expect not pager.is_done()
+  pager.add_page(page_of([7, 8], newest: 8))
+  expect pager.is_done() and pager.counts() == [7, 8]
+}
+
+test "a log that only seemed short is refused" {
+  var pager = after_first_page([7, 8], newest: 8 + 65_536)
+  expect pager.add_page(page_of([9, 10], newest: 8 + 65_536)) fails :out_of_step(9)
+  expect not pager.is_done()
+}
+
+test "a page with no records doesn't show that a log is short" {
+  var pager = after_first_page([7, 8], newest: 8)
+  expect pager.add_page(page_of([], newest: 8)) fails :nothing_new
 }
 
 test "a jump of 32768 is followed, and a longer one is refused" {

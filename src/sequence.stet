@@ -2,7 +2,7 @@
 // number that has been unwrapped, so it goes on past 65535.
 
 pub const modulus = 65_536
-const half = 32_768
+pub const half = 32_768
 
 // Returns the 16-bit number that the device gives the record with this count.
 pub fn wrap(count: Int) -> u16 {
