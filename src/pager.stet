@@ -30,8 +30,39 @@ BadPage is Shown {
 // A first page can't show that a log is short. If the device writes a few records before it reads
 // `newest`, a log of a whole lap seems to hold just those few. Such a log then seems to begin after
 // its own end, so the pager asks for the oldest records once more before `is_goal_sure`.
-pub type Pager { pub readonly archive: Archive, newest: Int, goal: Int, is_goal_sure: Bool }
-  claim not @archive.records.is_empty()
+pub type Pager {
+  pub readonly archive: Archive,
+  newest: Int,
+  pub readonly goal: Int,
+  pub readonly is_goal_sure: Bool,
+}
+  claim not @archive.records.is_empty() and has_no_long_jump(@archive.records)
+
+// Whether each record is at most half a lap ahead of the one before it.
+pub spec fn has_no_long_jump(records: [Record]) -> Bool {
+  every i in 1..records.size { records[i].sequence - records[i - 1].sequence <= 32_768 }
+}
+
+// The first count from `earliest` on that has the number `seq`.
+pub spec fn counted_on(earliest: Int, seq: u16) -> Int {
+  earliest + (seq - earliest).floor_mod(65_536)
+}
+
+// The last count up to `newest` that has the number `seq`.
+spec fn counted_back(newest: Int, seq: u16) -> Int { newest - (newest - seq).floor_mod(65_536) }
+
+// The highest count once `entries` have been read, if it was `last` before them.
+spec fn reached(last: Int, entries: [Entry], newest: Int) -> Int {
+  entry = entries.last() else return last
+  max(reached(last, entries[..entries.size - 1], newest), counted_back(newest, entry.seq))
+}
+
+// Whether each entry's count lies within half a lap of the last full count before it.
+spec fn are_near(last: Int, entries: [Entry], newest: Int) -> Bool {
+  every i, entry in entries {
+    -32_768 < counted_back(newest, entry.seq) - reached(last, entries[..i], newest) <= 32_768
+  }
+}
 
 // Whether `record` is `entry`, counted back from the device's newest record.
 spec fn is_served_as(record: Record, entry: Entry, newest: Int) -> Bool {
@@ -43,7 +74,19 @@ spec fn is_served_as(record: Record, entry: Entry, newest: Int) -> Bool {
 // Starts from the log's first page, or returns none if the log is empty. The device doesn't say how
 // often it has rolled over, so the oldest record's count is its own number.
 pub fn start(page: Page) -> Pager? {
-  claim if succeeds and result is none { page.records.is_empty() }
+  claim (succeeds and result is none) == (page.records.is_empty() and page.newest is none)
+
+  // Counts start from the oldest record's own number, and the goal is this page's newest record.
+  claim if succeeds and result is some(pager) {
+    page.records.first() is some(oldest)
+      and page.newest is some(seq)
+      and pager.archive.records[0].sequence == oldest.seq
+      and pager.newest == counted_on(oldest.seq, seq)
+      and pager.goal == pager.newest
+      and pager.is_goal_sure == (pager.goal - oldest.seq >= 32_768)
+      and are_near(oldest.seq, page.records, pager.newest)
+  }
+
   claim if succeeds and result is some(pager) {
     (every entry in page.records {
       any record in pager.archive.records { is_served_as(record, entry, pager.newest) }
@@ -85,7 +128,15 @@ pub fn Pager.add_page(edit self, page: Page) {
   }
 
   claim if succeeds and old @is_goal_sure { @archive.records.size > old @archive.records.size }
+
+  // The goal stays put, and `newest` moves on by the fewest writes that the page allows.
   claim @goal == old @goal
+  claim if succeeds {
+    page.newest is some(seq) and @newest == counted_on(old @newest, seq)
+  }
+
+  claim if succeeds { are_near(last_count(old @archive), page.records, @newest) }
+  claim @is_goal_sure == (old @is_goal_sure or succeeds)
 
   newest_seq = page.newest else fail BadPage.no_newest
   @newest += sequence.distance(sequence.wrap(@newest), newest_seq)
@@ -102,21 +153,35 @@ pub fn Pager.add_page(edit self, page: Page) {
 // The number of the record that the next page should follow, or none if it should start at the
 // oldest.
 pub fn Pager.cursor(self) -> u16? {
+  claim (result is not none) == @is_goal_sure
+  claim if result is some(seq) { seq == last_count(@archive).floor_mod(65_536) }
+
   if @is_goal_sure { sequence.wrap(last_count(@archive)) } else { none }
 }
 
-pub fn Pager.is_done(self) -> Bool { @is_goal_sure and last_count(@archive) >= @goal }
+pub fn Pager.is_done(self) -> Bool {
+  claim result == (@is_goal_sure and any record in @archive.records { record.sequence >= @goal })
+
+  @is_goal_sure and last_count(@archive) >= @goal
+}
 
 fn last_count(archive: Archive) -> Int {
   require not archive.records.is_empty()
+  claim archive.records.last() is some(record) and result == record.sequence
 
   archive.records[archive.records.size - 1].sequence
 }
 
 fn add_entries(edit archive: Archive, entries: [Entry], newest: Int) {
   require not archive.records.is_empty()
+  claim if succeeds { are_near(last_count(old archive), entries, newest) }
 
-  for entry in entries {
+  spec last = last_count(archive)
+  for i, entry in entries {
+    invariant not archive.records.is_empty()
+    invariant last_count(archive) == reached(last, entries[..i], newest)
+    invariant are_near(last, entries[..i], newest)
+
     count = sequence.unwrap(last_count(archive), entry.seq)
 
     // Unwrapping picks the wrong lap after a jump of over 32768. The log holds one lap at most, so
