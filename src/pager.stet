@@ -3,6 +3,8 @@ import json { Json }
 import ./archive { Archive, Conflict, Record }
 import ./sequence
 
+part honest_pages
+
 // A record as the device serves it.
 pub data Entry is Json { seq: u16, event: Text }
 
@@ -87,6 +89,16 @@ pub fn start(page: Page) -> Pager? {
       and are_near(oldest.seq, page.records, pager.newest)
   }
 
+  // A good first page is accepted, and its counts and the goal are the true ones.
+  claim every truth: Truth {
+    if truth.is_told_by(page) and truth.is_first_page() {
+      succeeds
+        and result is some(pager)
+        and pager.goal == truth.newest
+        and every record in truth.records { pager.archive.records.has(record) }
+    }
+  }
+
   claim if succeeds and result is some(pager) {
     (every entry in page.records {
       any record in pager.archive.records { is_served_as(record, entry, pager.newest) }
@@ -106,7 +118,9 @@ pub fn start(page: Page) -> Pager? {
     panic("an empty archive takes any record")
   }
 
+  proof good_pages_fit(archive.records, page)
   add_entries(edit archive, page.records, newest)
+  proof counts_are_true(archive.records, page)
 
   // To hide a lap behind more than half a lap, the device would have to write as many in one page.
   Pager { archive, newest, goal: newest, is_goal_sure: newest - oldest.seq >= sequence.half }
@@ -138,11 +152,22 @@ pub fn Pager.add_page(edit self, page: Page) {
   claim if succeeds { are_near(last_count(old @archive), page.records, @newest) }
   claim @is_goal_sure == (old @is_goal_sure or succeeds)
 
+  // A good page is accepted, and its counts are the true ones.
+  claim every truth: Truth {
+    if truth.is_told_by(page) and truth.can_follow(old self) {
+      succeeds
+        and @newest == truth.newest
+        and every record in truth.records { @archive.records.has(record) }
+    }
+  }
+
   newest_seq = page.newest else fail BadPage.no_newest
   @newest += sequence.distance(sequence.wrap(@newest), newest_seq)
 
   size_before = @archive.records.size
+  proof good_pages_fit(@archive.records, page)
   add_entries(edit @archive, page.records, @newest)
+  proof counts_are_true(@archive.records, page)
   if page.records.is_empty() or (@is_goal_sure and @archive.records.size == size_before) {
     fail BadPage.nothing_new
   }
@@ -175,6 +200,19 @@ fn last_count(archive: Archive) -> Int {
 fn add_entries(edit archive: Archive, entries: [Entry], newest: Int) {
   require not archive.records.is_empty()
   claim if succeeds { are_near(last_count(old archive), entries, newest) }
+  claim if fit_after(old archive.records, entries, newest) { succeeds }
+  claim archive.records.starts_with(old archive.records)
+  claim if has_no_long_jump(old archive.records) { has_no_long_jump(archive.records) }
+  claim if succeeds {
+    every entry in entries {
+      any record in archive.records { is_served_as(record, entry, newest) }
+    }
+  }
+
+  claim every record in archive.records {
+    (old archive.records).has(record)
+      or any entry in entries { is_served_as(record, entry, newest) }
+  }
 
   spec last = last_count(archive)
   for i, entry in entries {

@@ -1,0 +1,97 @@
+// What a good page is, in terms of the true counts that the device never shows.
+part of pager
+
+// The records that the device really served, in order, and its newest one. They're counted from the
+// same lap as the archive.
+data Truth { records: List<Record>, newest: Int }
+
+spec fn Truth.is_told_by(self, page: Page) -> Bool {
+  page.newest is some(seq)
+    and seq == @newest.floor_mod(65_536)
+    and page.records.size == @records.size
+    and (every i, record in @records {
+      page.records[i].event == record.event
+        and page.records[i].seq == record.sequence.floor_mod(65_536)
+        and record.sequence <= @newest
+    })
+    and every i in 1..@records.size { @records[i - 1].sequence < @records[i].sequence }
+}
+
+// Whether there are records, none has had its number used again, and none is far from its neighbor.
+spec fn Truth.fits_in_16_bits(self) -> Bool {
+  not @records.is_empty()
+    and (every record in @records { record.sequence > @newest - 65_536 })
+    and has_no_long_jump(@records)
+}
+
+spec fn Truth.is_first_page(self) -> Bool {
+  @fits_in_16_bits() and 0 <= @records[0].sequence < 65_536
+}
+
+// Whether the page starts within half a lap of the end of `held`, and only repeats what's there.
+spec fn Truth.joins(self, held: [Record]) -> Bool {
+  @fits_in_16_bits()
+    and held.last() is some(last)
+    and last.sequence - 32_768 < @records[0].sequence <= last.sequence + 32_768
+    and every record in @records { record.sequence > last.sequence or held.has(record) }
+}
+
+// Whether the page joins the archive, and gets further if it has to.
+spec fn Truth.can_follow(self, pager: Pager) -> Bool {
+  @joins(pager.archive.records)
+    and pager.newest <= @newest < pager.newest + 65_536
+    and (not pager.is_goal_sure or @records[@records.size - 1].sequence > last_count(pager.archive))
+}
+
+// Whether each entry is near the last one read, and is either new or one of `held`.
+spec fn fit_after(held: [Record], entries: [Entry], newest: Int) -> Bool {
+  held.last() is some(last)
+    and are_near(last.sequence, entries, newest)
+    and every i, entry in entries {
+      counted_back(newest, entry.seq) > reached(last.sequence, entries[..i], newest)
+        or any record in held { is_served_as(record, entry, newest) }
+    }
+}
+
+proof fn reaches_the_latest(last: Int, page: Page, truth: Truth, done: Int) {
+  require truth.is_told_by(page) and truth.fits_in_16_bits() and 0 <= done <= page.records.size
+  claim reached(last, page.records[..done], truth.newest)
+    == if done == 0 { last } else { max(last, truth.records[done - 1].sequence) }
+
+  if done > 0 { reaches_the_latest(last, page, truth, done - 1) }
+}
+
+proof fn good_page_fits(held: [Record], page: Page, truth: Truth) {
+  require truth.is_told_by(page) and truth.joins(held)
+  claim fit_after(held, page.records, truth.newest)
+
+  last = held[held.size - 1].sequence
+  prove every i in 0..page.records.size {
+    counted_back(truth.newest, page.records[i].seq) == truth.records[i].sequence
+  }
+
+  prove every i in 0..page.records.size {
+    reached(last, page.records[..i], truth.newest)
+      == if i == 0 { last } else { max(last, truth.records[i - 1].sequence) }
+  } by {
+    reaches_the_latest(last, page, truth, i)
+  }
+}
+
+proof fn good_pages_fit(held: [Record], page: Page) {
+  claim every truth: Truth {
+    if truth.is_told_by(page) and truth.joins(held) { fit_after(held, page.records, truth.newest) }
+  } by {
+    good_page_fits(held, page, truth)
+  }
+}
+
+proof fn counts_are_true(held: [Record], page: Page) {
+  claim every truth: Truth {
+    if truth.is_told_by(page) and truth.fits_in_16_bits() and every entry in page.records {
+      any record in held { is_served_as(record, entry, truth.newest) }
+    } {
+      every i in 0..truth.records.size { held.has(truth.records[i]) }
+    }
+  }
+}
