@@ -17,11 +17,13 @@ spec fn Truth.is_told_by(self, page: Page) -> Bool {
     and every i in 1..@records.size { @records[i - 1].sequence < @records[i].sequence }
 }
 
+spec fn Truth.has_no_reused_number(self) -> Bool {
+  every record in @records { record.sequence > @newest - 65_536 }
+}
+
 // Whether there are records, none has had its number used again, and none is far from its neighbor.
 spec fn Truth.fits_in_16_bits(self) -> Bool {
-  not @records.is_empty()
-    and (every record in @records { record.sequence > @newest - 65_536 })
-    and has_no_long_jump(@records)
+  not @records.is_empty() and @has_no_reused_number() and has_no_long_jump(@records)
 }
 
 spec fn Truth.is_first_page(self) -> Bool {
@@ -41,6 +43,21 @@ spec fn Truth.can_follow(self, pager: Pager) -> Bool {
   @joins(pager.archive.records)
     and pager.newest <= @newest < pager.newest + 65_536
     and (not pager.is_goal_sure or @records[@records.size - 1].sequence > last_count(pager.archive))
+}
+
+// Whether the device has written less than a lap since the pager's `newest`, and the page doesn't
+// go back as much as half a lap. It may start any distance ahead, and use a number twice.
+spec fn Truth.is_in_step_with(self, pager: Pager) -> Bool {
+  pager.newest <= @newest < pager.newest + 65_536
+    and every record in @records { record.sequence > last_count(pager.archive) - 32_768 }
+}
+
+// Whether the page has a record from the archive's first lap, whose number hasn't been used again.
+// The pager's `newest` may be any number of laps too low.
+spec fn Truth.can_show_a_hidden_lap(self, pager: Pager) -> Bool {
+  pager.newest <= @newest and any record in @records {
+    @newest - 65_536 < record.sequence < pager.archive.records[0].sequence + 65_536
+  }
 }
 
 // Whether each entry is near the last one read, and is either new or one of `held`.
@@ -88,10 +105,36 @@ proof fn good_pages_fit(held: [Record], page: Page) {
 
 proof fn counts_are_true(held: [Record], page: Page) {
   claim every truth: Truth {
-    if truth.is_told_by(page) and truth.fits_in_16_bits() and every entry in page.records {
+    if truth.is_told_by(page) and truth.has_no_reused_number() and every entry in page.records {
       any record in held { is_served_as(record, entry, truth.newest) }
     } {
       every i in 0..truth.records.size { held.has(truth.records[i]) }
     }
+  }
+}
+
+proof fn near_page_is_placed_truly(last: Int, page: Page, truth: Truth) {
+  require truth.is_told_by(page) and are_near(last, page.records, truth.newest)
+  require every record in truth.records { record.sequence > last - 32_768 }
+  claim truth.has_no_reused_number()
+
+  if not truth.records.is_empty() {
+    prove reached(last, page.records[..0], truth.newest) == last
+    prove counted_back(truth.newest, page.records[0].seq) == truth.records[0].sequence
+    prove every i in 0..truth.records.size {
+      truth.records[0].sequence <= truth.records[i].sequence
+    }
+  }
+}
+
+proof fn near_pages_are_placed_truly(last: Int, page: Page) {
+  claim every truth: Truth {
+    if truth.is_told_by(page)
+        and are_near(last, page.records, truth.newest)
+        and every record in truth.records { record.sequence > last - 32_768 } {
+      truth.has_no_reused_number()
+    }
+  } by {
+    near_page_is_placed_truly(last, page, truth)
   }
 }

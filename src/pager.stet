@@ -161,6 +161,20 @@ pub fn Pager.add_page(edit self, page: Page) {
     }
   }
 
+  // However far the log has jumped, no record is archived in the wrong lap.
+  claim every truth: Truth {
+    if succeeds and truth.is_told_by(page) and truth.is_in_step_with(old self) {
+      every record in truth.records { @archive.records.has(record) }
+    }
+  }
+
+  // A log that only seemed short is never trusted, if this page has a record that can show it.
+  claim every truth: Truth {
+    if succeeds and truth.is_told_by(page) and truth.can_show_a_hidden_lap(old self) {
+      @newest == truth.newest
+    }
+  }
+
   newest_seq = page.newest else fail BadPage.no_newest
   @newest += sequence.distance(sequence.wrap(@newest), newest_seq)
 
@@ -168,6 +182,7 @@ pub fn Pager.add_page(edit self, page: Page) {
   proof good_pages_fit(@archive.records, page)
   add_entries(edit @archive, page.records, @newest)
   proof counts_are_true(@archive.records, page)
+  proof near_pages_are_placed_truly(last_count(old @archive), page)
   if page.records.is_empty() or (@is_goal_sure and @archive.records.size == size_before) {
     fail BadPage.nothing_new
   }
