@@ -1,8 +1,8 @@
 // Reads the whole log from the device's diagnostics endpoint.
 import rate_limit
 import web
-import ./archive { Archive }
-import ./pager { Page }
+import ./archive { Archive, Record }
+import ./pager { Entry, Page }
 
 pub type Device { api: web.Client }
 
@@ -22,14 +22,79 @@ pub fn at(url: Url, interval: Interval) -> Device {
   Device { api: web.Client { site: web.site(url), max_rate, retry } }
 }
 
+spec fn is_copy_of(record: Record, entry: Entry) -> Bool {
+  record.event == entry.event and record.sequence.floor_mod(65_536) == entry.seq
+}
+
+spec fn holds_every_page(records: [Record]) -> Bool {
+  every Device.read_page(_, _) returned page {
+    every entry in page.records {
+      any record in records { is_copy_of(record, entry) }
+    }
+  }
+}
+
+spec fn holds_nothing_else(records: [Record]) -> Bool {
+  every record in records {
+    any Device.read_page(_, _) returned page {
+      any entry in page.records { is_copy_of(record, entry) }
+    }
+  }
+}
+
+// Whether `records` go from the oldest record of the log's first page to its newest, or further.
+spec fn spans_log(records: [Record], first_page: Page) -> Bool {
+  oldest = first_page.records.first() else return first_page.newest is none and records.is_empty()
+  first_page.newest is some(newest)
+    and not records.is_empty()
+    and records[0].sequence == oldest.seq
+    and records[records.size - 1].sequence >= pager.counted_on(oldest.seq, newest)
+}
+
 // Returns the log from its oldest record to at least the one that was newest at the first request.
 pub fn Device.read_log(self) -> Archive {
+  // The archive holds all that was served and nothing else, and no failure is passed over.
+  claim if succeeds {
+    holds_every_page(result.records) and holds_nothing_else(result.records)
+  }
+
+  claim if succeeds { pager.has_no_long_jump(result.records) }
+  claim if succeeds {
+    Device.read_page never failed and pager.Pager.add_page never failed
+  }
+
+  // The first request asks for the oldest records, and the read goes on to that page's newest.
+  claim before Device.read_page(_, cursor) { cursor is none or Device.read_page returned _ }
+  claim before pager.start(page) {
+    Device.read_page.calls.size == 1 and last Device.read_page returned page
+  }
+
+  claim if succeeds {
+    any pager.start(page) returned _ { spans_log(result.records, page) }
+  }
+
+  // Each later request is the one that the pager asked for, and only the pager ends the read.
+  claim before Device.read_page(_, cursor) {
+    not pager.start called or last pager.Pager.cursor returned cursor
+  }
+
+  claim if succeeds {
+    result.records.is_empty() or last pager.Pager.is_done returned true
+  }
+
+  claim if fails {
+    Device.read_page failed _ or pager.start failed _ or pager.Pager.add_page failed _
+  }
+
   var progress = pager.start(@read_page(none)) else return Archive.new()
   while not progress.is_done() { progress.add_page(@read_page(progress.cursor())) }
   progress.archive
 }
 
 fn Device.read_page(self, cursor: u16?) -> Page {
+  claim if succeeds { last web.Client.get_json<Page> returned result }
+  claim web.Client.get_json.calls.size <= 1
+
   seq = cursor else return @api.get_json<Page>("/log")
   @api.get_json<Page>("/log?after={seq}")
 }
