@@ -17,6 +17,36 @@ pub fn from_env() -> Desk {
 // Streams the archive and its summary as one form, and fails unless the desk confirms it. Every try
 // has the same idempotency key and the same bytes, so the desk can drop a repeat.
 pub fn Desk.upload(self, case_id: Str, archive: Archive) {
+  // The form holds the case and this archive's summary, and then a file of all this archive's
+  // lines.
+  claim before multipart.encode_streamed(parts, name, _, _, size) {
+    parts is [:field("case", sent_case), :file("summary", _, _, summary)]
+      and sent_case == case_id
+      and (any report.summary_json(of) returned text { of == archive and summary == text.bytes })
+      and name == "archive"
+      and any report.archive_lines(of) returned text { of == archive and size == text.size }
+  }
+
+  claim before next_piece(file, _) {
+    any report.archive_lines(of) returned text { of == archive and file == text }
+  }
+
+  // Every try is a POST of that one form, at its whole size.
+  claim multipart.encode_streamed.calls.size <= 1
+  claim before web.Client.upload(_, _, request, size, _, _) {
+    request.method == "POST" and any multipart.encode_streamed returned form {
+      size == form.size and request.headers.has(("content-type", form.content_type))
+    }
+  }
+
+  // It only succeeds if the desk answered a try with a 2xx, or said that it has this upload
+  // already.
+  claim if succeeds {
+    any web.Client.upload returned sent {
+      sent.status() is some(200..=299) or (sent is :response(reply) and reply.says_it_was_done())
+    }
+  }
+
   summary = report.summary_json(archive)
   lines = report.archive_lines(archive)
   form = multipart.encode_streamed(
@@ -44,9 +74,20 @@ pub fn Desk.upload(self, case_id: Str, archive: Archive) {
 
   sent = web.with_retries(call, retry, () => {
     @api.upload("/uploads", call, form.size, (edit at) => {
-      form.next(edit at, (edit file_at) => streams.next_from(lines, edit file_at))
+      form.next(edit at, (edit file_at) => next_piece(lines, edit file_at))
     })
   })
 
   _ = sent.require_success(call)
+}
+
+// The form's source for its file. It has a name of its own so that a claim can say what it's given.
+fn next_piece(file: Str, edit at: Size) -> List<u8>? {
+  claim if result is some(piece) {
+    old at < at <= file.size and piece == file.bytes[old at..at]
+  } else {
+    at >= file.size
+  }
+
+  streams.next_from(file, edit at)
 }

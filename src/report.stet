@@ -1,6 +1,6 @@
 // The two documents that the support desk gets: the archive, and the summary of its gaps.
 import json { Json }
-import ./archive { Archive, Gap }
+import ./archive { Archive, Gap, Record }
 
 // `records` counts those in the archive, and `missing` those in the ranges of `overwritten`.
 pub data Summary is Json { records: Int, missing: Int, overwritten: List<Gap> }
@@ -21,9 +21,46 @@ pub fn summary_json(archive: Archive) -> Text {
 
 // Returns the archive as JSON Lines, with one record on each line.
 pub fn archive_lines(archive: Archive) -> Text {
+  // Cut at its newlines, it has each record in turn, and then nothing.
+  claim has_lines_for(result.bytes.parts('\n'), archive.records)
+
   var lines = ""
-  for record in archive.records { lines.add("{json.encode(record)}\n") }
+  for at, record in archive.records {
+    invariant has_lines_for(lines.bytes.parts('\n'), archive.records[..at])
+
+    line = json.encode(record)
+    proof one_more_line(lines.bytes, archive.records[..at], line.bytes, record)
+    lines.add("{line}\n")
+  }
+
   lines
+}
+
+spec fn has_lines_for(lines: [[u8]], records: [Record]) -> Bool {
+  lines.size == records.size + 1
+    and lines[records.size].is_empty()
+    and every i, record in records { json.spells(lines[i], record) }
+}
+
+proof fn one_more_line(text: [u8], records: [Record], line: [u8], record: Record) {
+  require has_lines_for(text.parts('\n'), records) and json.spells(line, record)
+  claim has_lines_for((text + line + ['\n']).parts('\n'), records + [record])
+
+  prove not line.has('\n')
+
+  parts_join(text + line, '\n', [])
+  if text.size > 0 {
+    prove text[text.size - 1] == '\n'
+    start = text[..text.size - 1]
+    prove text == start + ['\n'] + []
+    parts_join(start, '\n', [])
+    parts_join(start, '\n', line)
+    prove text + line == start + ['\n'] + line
+  } else {
+    parts_one(line, '\n')
+  }
+
+  prove (text + line + ['\n']).parts('\n') == text.parts('\n')[..records.size] + [line, []]
 }
 
 // Returns what the technician is told after an upload.
