@@ -6,11 +6,18 @@ import ./pager { Entry, Page }
 
 pub type Device { api: web.Client }
 
+// Whether the client's limit is one request in each `interval`.
+pub spec fn Device.is_paced_at(self, interval: Duration) -> Bool {
+  @api.max_rate is some(limit) and limit.n == 1 and limit.per == interval
+}
+
 // The time between two requests. The longest is the rate limiter's own limit, a year.
 pub type Interval = Duration where 0s < it <= 366 * 24h, "must be above 0 and at most a year"
 
 // Reading a page changes nothing, so it can be tried again. Each try waits for its own turn.
 pub fn at(url: Url, interval: Interval) -> Device {
+  claim if succeeds { result.is_paced_at(interval) }
+
   max_rate = rate_limit.WindowLimit { n: 1, per: interval }
   retry = web.Retry {
     max_attempts: 5,
@@ -85,6 +92,10 @@ pub fn Device.read_log(self) -> Archive {
   claim if fails {
     Device.read_page failed _ or pager.start failed _ or pager.Pager.add_page failed _
   }
+
+  // Every request goes through this device's client, and so waits its turn.
+  claim before web.Client.get_json(api, _) { api.max_rate == @api.max_rate }
+  claim never uses network except [web.Client.get_json]
 
   var progress = pager.start(@read_page(none)) else return Archive.new()
   while not progress.is_done() { progress.add_page(@read_page(progress.cursor())) }

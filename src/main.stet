@@ -37,14 +37,27 @@ fn connect(options: Options) -> (device.Device, desk.Desk) {
   (device.at(url, options.interval), desk.from_env())
 }
 
+// Only the archive of a read that finished is uploaded, and only once.
+claim before desk.Desk.upload(_, _, uploaded) {
+  not desk.Desk.upload called and any device.Device.read_log(_) returned whole { whole == uploaded }
+}
+
+// Those two are all that the program does on the network.
+claim never uses network except [device.Device.read_log, desk.Desk.upload]
+
 fn run(options: Options) {
-  // Only the archive of a read that finished is uploaded, and success is only reported after that.
-  claim before desk.Desk.upload(_, _, uploaded) {
-    any device.Device.read_log(_) returned whole { whole == uploaded }
+  claim before device.Device.read_log(source) { source.is_paced_at(options.interval) }
+  claim before desk.Desk.upload(_, case_id, _) { case_id == options.case_id }
+
+  // Success is only reported after the upload, and with that archive's own figures.
+  claim before report.receipt(summary) {
+    any desk.Desk.upload(_, _, uploaded) returned _ { summary == report.summarize(uploaded) }
   }
 
-  claim before report.receipt(_) { desk.Desk.upload returned _ }
   claim if succeeds { desk.Desk.upload returned _ }
+  claim if fails Failure(failure) {
+    (failure.trouble is :unread | :bad_setting) == desk.Desk.upload never called
+  }
 
   // The desk's settings are checked first, so that a mistake in them doesn't waste a long read.
   (source, support) = connect(options) catch e {
@@ -60,6 +73,9 @@ fn run(options: Options) {
 }
 
 fn main() -> u8 {
+  // Apart from `--help`, only a confirmed upload exits with 0.
+  claim if result == 0 { desk.Desk.upload returned _ or cli.read failed _ }
+
   options = cli.read<Options>("flashpager") catch e { return cli.report(e) }
   run(options) catch failure {
     trouble = failure.trouble
