@@ -40,7 +40,12 @@ chosen here, and have to be checked against the real services. In particular:
 - If the next record is over 32768 ahead of the last one read, the run fails rather than guess.
 - So does a run in which the device has given a newer record the cursor's number, or that of one in
   the page. In a log of a whole lap, that's so whenever the cursor's record is overwritten.
-- An empty log is uploaded as an empty archive.
+- An empty log is uploaded as an empty archive. If it gets its first record during the request, so
+  that the page has a `newest` but no records, the run fails, and the next one reads it.
+- A record is its number and its event, so any other field is left out. Half a surrogate pair in an
+  event isn't text, and becomes U+FFFD.
+- The desk confirms an upload with a 2xx, or with a 409 that has `x-already-done: 1`. A redirect
+  isn't followed, and leaves the upload unconfirmed.
 - A page or an upload is tried up to five times, after a lost connection, a timeout, or a 429, 500,
   502, 503 or 504. A page has 10 s and may be up to 16 MiB, and the desk may be silent for a minute.
 - The device's `Retry-After` is obeyed, for up to a day. A desk that asks for minutes of waiting ends

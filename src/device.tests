@@ -299,3 +299,9 @@ test "a reply that isn't a page gives no archive" {
   )
   expect read_from((_, _) => response_steps(0, 200, body)).archive is none
 }
+
+test "only a record's number and event are kept, and half a surrogate pair is replaced" {
+  body = `{"newest":1,"records":[{"seq":1,"event":"a\u0000\ud800","level":"warn"}]}`
+  expect read_from((_, _) => response_steps(0, 200, body)).archive?.records
+    == [Record { sequence: 1, event: "a\u{0}\u{fffd}" }]
+}

@@ -15,7 +15,9 @@ data Upload { case_id: Text, summary: Text, archive: Text }
 shared type Services {
   flash: Flash = Flash { oldest: 65_533, size: 5, page_size: 2, overlap: 1, writes: [4] },
   device_calls: List<Moment> = [],
-  uploads: Map<Text, Upload> = Map(),  // by idempotency key
+  uploads: Map<Text, Upload> = Map(),     // by idempotency key
+  desk_replies: List<FakeResponse> = [],  // for the next uploads in turn. Each later one gets a 201
+  upload_tries: Int = 0,
 }
 
 Services is Peers {
@@ -34,7 +36,8 @@ Services is Peers {
     key = request.header("idempotency-key") else panic("an upload has a key")
     upload = read_upload(request) catch e { panic("an upload is a whole form") }
     expect @uploads.get_or_insert(key, upload) == upload
-    FakeResponse { status: 201 }
+    @upload_tries += 1
+    if @desk_replies.is_empty() { FakeResponse { status: 201 } } else { @desk_replies.remove(0) }
   }
 }
 
@@ -127,6 +130,24 @@ test "a device that writes too much to follow exits with 1, and nothing is uploa
   })
 }
 
+test "a log of a whole lap that's written to during its first page isn't uploaded as a short one"
+    with Peers = Services { flash: Flash { oldest: 7, size: 65_536, writes_in_page: [4] } } {
+  with_services(() => {
+    run = page_and_upload()
+    expect run.exit_code == 1 and run.stderr.contains("record 11 can't be placed")
+    expect Peers.uploads.is_empty()
+  })
+}
+
+test "an empty log that gets its first record during the page exits with 1"
+    with Peers = Services { flash: Flash { oldest: 0, size: 0, room: 9, writes_in_page: [1] } } {
+  with_services(() => {
+    run = page_and_upload()
+    expect run.exit_code == 1 and run.stderr.contains("no new records") and Peers.uploads.is_empty()
+    expect page_and_upload() == CommandResult { stdout: "Uploaded 1 record, with no gaps.\n" }
+  })
+}
+
 test "an upload that certainly didn't happen exits with 3" {
   with_services(() => {
     set_peer("desk", each(:down, :status(401), :status(413), :status(429)))
@@ -147,6 +168,48 @@ test "a desk whose replies come too late files the archive once" {
   with_services(() => {
     set_peer("desk", :slow(2m))
     expect page_and_upload().exit_code == 4 and Peers.uploads.size == 1
+  })
+}
+
+test "a redirect or a conflict isn't a confirmation" {
+  (status, exit_code) = each((302, 4), (303, 4), (307, 4), (409, 3))
+  with_services(() => {
+    Peers.desk_replies.push(FakeResponse { status, headers: [("location", "/sign-in")] })
+    run = page_and_upload()
+    expect run.exit_code == exit_code and run.stdout == "" and Peers.upload_tries == 1
+  })
+}
+
+test "a desk that says it already has this upload has confirmed it" {
+  with_services(() => {
+    Peers.desk_replies = [
+      FakeResponse { status: 0 },
+      FakeResponse { status: 409, headers: [("x-already-done", "1")] },
+    ]
+    expect page_and_upload().exit_code == 0 and Peers.upload_tries == 2
+  })
+}
+
+test "an archive of several pieces is sent whole at each try, up to five times"
+    with Peers = Services { flash: Flash { oldest: 64_000, size: 4000, page_size: 2000 } } {
+  with_services(() => {
+    Peers.desk_replies = [429, 500, 502, 503].map(status => FakeResponse { status })
+    is_last_try_lost = each(false, true)
+    if is_last_try_lost { Peers.desk_replies.push(FakeResponse { status: 504 }) }
+
+    expect page_and_upload().exit_code == if is_last_try_lost { 4 } else { 0 }
+    expect Peers.upload_tries == 5 and Peers.uploads.size == 1
+    for _, upload in Peers.uploads {
+      expect upload.archive.size > 2 * 65_536
+      expect_faithful(upload)
+    }
+  })
+}
+
+test "a desk that asks for minutes of waiting ends the run" {
+  with_services(() => {
+    Peers.desk_replies.push(FakeResponse { status: 429, headers: [("retry-after", "600")] })
+    expect page_and_upload().exit_code == 3 and Peers.upload_tries == 1
   })
 }
 
