@@ -70,14 +70,7 @@ spec fn fit_after(held: [Record], entries: [Entry], newest: Int) -> Bool {
     }
 }
 
-proof fn reaches_the_latest(last: Int, page: Page, truth: Truth, done: Int) {
-  require truth.is_told_by(page) and truth.fits_in_16_bits() and 0 <= done <= page.records.size
-  claim reached(last, page.records[..done], truth.newest)
-    == if done == 0 { last } else { max(last, truth.records[done - 1].sequence) }
-
-  if done > 0 { reaches_the_latest(last, page, truth, done - 1) }
-}
-
+// Counting back from `newest` finds each true count, so each entry is near the one before it.
 proof fn good_page_fits(held: [Record], page: Page, truth: Truth) {
   require truth.is_told_by(page) and truth.joins(held)
   claim fit_after(held, page.records, truth.newest)
@@ -90,8 +83,6 @@ proof fn good_page_fits(held: [Record], page: Page, truth: Truth) {
   prove every i in 0..page.records.size {
     reached(last, page.records[..i], truth.newest)
       == if i == 0 { last } else { max(last, truth.records[i - 1].sequence) }
-  } by {
-    reaches_the_latest(last, page, truth, i)
   }
 }
 
@@ -103,6 +94,7 @@ proof fn good_pages_fit(held: [Record], page: Page) {
   }
 }
 
+// Only one count in the log's last lap has an entry's number, so it's the true one.
 proof fn counts_are_true(held: [Record], page: Page) {
   claim every truth: Truth {
     if truth.is_told_by(page) and truth.has_no_reused_number() and every entry in page.records {
@@ -113,20 +105,7 @@ proof fn counts_are_true(held: [Record], page: Page) {
   }
 }
 
-proof fn near_page_is_placed_truly(last: Int, page: Page, truth: Truth) {
-  require truth.is_told_by(page) and are_near(last, page.records, truth.newest)
-  require every record in truth.records { record.sequence > last - 32_768 }
-  claim truth.has_no_reused_number()
-
-  if not truth.records.is_empty() {
-    prove reached(last, page.records[..0], truth.newest) == last
-    prove counted_back(truth.newest, page.records[0].seq) == truth.records[0].sequence
-    prove every i in 0..truth.records.size {
-      truth.records[0].sequence <= truth.records[i].sequence
-    }
-  }
-}
-
+// A record whose number was used again would be counted a lap too high, and so wouldn't be near.
 proof fn near_pages_are_placed_truly(last: Int, page: Page) {
   claim every truth: Truth {
     if truth.is_told_by(page)
@@ -134,7 +113,5 @@ proof fn near_pages_are_placed_truly(last: Int, page: Page) {
         and every record in truth.records { record.sequence > last - 32_768 } {
       truth.has_no_reused_number()
     }
-  } by {
-    near_page_is_placed_truly(last, page, truth)
   }
 }

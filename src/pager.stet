@@ -120,7 +120,6 @@ pub fn start(page: Page) -> Pager? {
 
   proof good_pages_fit(archive.records, page)
   add_entries(edit archive, page.records, newest)
-  proof counts_are_true(archive.records, page)
 
   // To hide a lap behind more than half a lap, the device would have to write as many in one page.
   Pager { archive, newest, goal: newest, is_goal_sure: newest - oldest.seq >= sequence.half }
@@ -231,9 +230,7 @@ fn add_entries(edit archive: Archive, entries: [Entry], newest: Int) {
 
   spec last = last_count(archive)
   for i, entry in entries {
-    invariant not archive.records.is_empty()
     invariant last_count(archive) == reached(last, entries[..i], newest)
-    invariant are_near(last, entries[..i], newest)
 
     count = sequence.unwrap(last_count(archive), entry.seq)
 

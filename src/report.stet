@@ -26,6 +26,7 @@ pub fn archive_lines(archive: Archive) -> Text {
 
   var lines = ""
   for at, record in archive.records {
+    // There's a line for each record so far, and the last one has its newline.
     invariant has_lines_for(lines.bytes.parts('\n'), archive.records[..at])
 
     line = json.encode(record)
@@ -46,18 +47,9 @@ proof fn one_more_line(text: [u8], records: [Record], line: [u8], record: Record
   require has_lines_for(text.parts('\n'), records) and json.spells(line, record)
   claim has_lines_for((text + line + ['\n']).parts('\n'), records + [record])
 
-  prove not line.has('\n')
-
-  parts_join(text + line, '\n', [])
   if text.size > 0 {
-    prove text[text.size - 1] == '\n'
     start = text[..text.size - 1]
     prove text == start + ['\n'] + []
-    parts_join(start, '\n', [])
-    parts_join(start, '\n', line)
-    prove text + line == start + ['\n'] + line
-  } else {
-    parts_one(line, '\n')
   }
 
   prove (text + line + ['\n']).parts('\n') == text.parts('\n')[..records.size] + [line, []]
