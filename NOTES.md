@@ -13,8 +13,11 @@ chosen here, and have to be checked against the real services. In particular:
   it can. That matters only for a log of nearly 65,536 records, or a huge burst. If the writes use a
   number again while it's in the page, the run fails. But a lap is missed, and part of the log is
   uploaded as the whole, if they use again every number in each of the first two pages, or if over
-  32,768 are written during the first. The replies are then just those of a shorter log. A device
-  that read both under one lock, or sent its log's size, would rule this out.
+  32,768 are written during the first. Those pages are then just what a shorter log would serve. A
+  device that read both under one lock, or sent its log's size, would rule this out.
+- **Does the log hold a whole lap, or nearly?** If so, a record's number is used again as soon as
+  it's overwritten, and `after` then names the wrong record. A device that overtakes the cursor
+  makes the run fail, where a shorter log would get a gap.
 - **How fast may the diagnostics endpoint be asked?** The default is a request every 500 ms.
 - **Does the desk honor `Idempotency-Key`?** If it doesn't, an upload that's sent again after a lost
   reply is filed twice.
@@ -38,8 +41,8 @@ chosen here, and have to be checked against the real services. In particular:
 - Full counts start afresh in each run, so two archives only agree modulo 65536.
 - Records that were overwritten before the first page aren't a gap, since nothing comes before them.
 - If the next record is over 32768 ahead of the last one read, the run fails rather than guess.
-- So does a run in which the device has given a newer record the cursor's number, or that of one in
-  the page. In a log of a whole lap, that's so whenever the cursor's record is overwritten.
+- The run also fails if a newer record has taken the cursor's number by the time of a request, or
+  the number of one of the page's records by the time of its `newest`.
 - An empty log is uploaded as an empty archive. If it gets its first record during the request, so
   that the page has a `newest` but no records, the run fails, and the next one reads it.
 - A record is its number and its event, so any other field is left out. Half a surrogate pair in an
