@@ -10,11 +10,12 @@ with fake_net, Http = client.new_pool(quiet: true)
 data Request { at_ms: Int, path: Text }
 data Outcome { archive: Archive?, requests: List<Request> }
 
-// Reads the log of a device that's asked every 500 ms. `answer` gets each request's position and
-// its cursor. `dials` says how the first attempts to connect go.
+// Reads the log of a device that allows a request in each `interval`. `answer` gets each request's
+// position and its cursor. `dials` says how each attempt to connect goes, and its last one repeats.
 fn read_from(
   answer: fn(Int, Int?) -> List<Step>,
   dials: [fake_net.ConnectOutcome] = [],
+  interval: Interval = 500ms,
 ) -> Outcome {
   var requests = List<Request>()
   run = with_peers(
@@ -27,14 +28,14 @@ fn read_from(
       requests.push(Request { at_ms: event.at_ms, path })
       answer(requests.size - 1, path.strip_prefix("/log?after=")?.to_int())
     },
-    () => archive_or_none(),
+    () => archive_or_none(interval),
   )
 
   Outcome { archive: run.result else panic("paging ends"), requests }
 }
 
-fn archive_or_none() -> Archive? {
-  at("http://device:80", 500ms).read_log() catch _ { none }
+fn archive_or_none(interval: Interval) -> Archive? {
+  at("http://device:80", interval).read_log() catch _ { none }
 }
 
 fn read_flash(edit flash: Flash) -> Outcome {
@@ -256,6 +257,27 @@ test "a page with no length is read to the close, and refused if it's cut short"
   reply = "HTTP/1.0 200 OK\r\n\r\n{page[..page.size - lost_bytes]}"
   outcome = read_from((_, _) => [test_peers.send(0, reply), Step { action: :close }])
   expect if lost_bytes == 0 { outcome.counts() == [1, 2] } else { outcome.archive is none }
+}
+
+test "a page with no length is tried again if its connection closes early" {
+  var flash = Flash { oldest: 1, size: 8 }
+  outcome = read_from((position, after) => {
+    page = flash.serve(after)
+    sent = if position == 1 { page.size / 2 } else { page.size }
+    [test_peers.send(0, "HTTP/1.0 200 OK\r\n\r\n{page[..sent]}"), Step { action: :close }]
+  })
+
+  expect outcome.counts() == [1, 2, 3, 4, 5, 6, 7, 8] and outcome.requests.size == 4
+}
+
+test "a long log is read from a device that fails every other request" {
+  var flash = Flash { oldest: 1, size: 400 }
+  outcome = read_from((position, after) => {
+    if position % 2 == 1 { return response_steps(0, 500, "") }
+    response_steps(0, 200, flash.serve(after))
+  }, interval: 100ms)
+
+  expect outcome.archive?.records.size == 400
 }
 
 test "a device that asks for a wait gets it" {
