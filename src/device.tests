@@ -19,7 +19,7 @@ fn read_from(
 ) -> Outcome {
   var requests = List<Request>()
   run = with_peers(
-    1h,
+    2h,
     [test_peers.Server { port: 80, dials }],
     [],
     (event, received) => {
@@ -278,6 +278,48 @@ test "a long log is read from a device that fails every other request" {
   }, interval: 100ms)
 
   expect outcome.archive?.records.size == 400
+}
+
+type Percent = Int where 0 <= it < 100
+type Framing = with_length | chunked | until_close
+
+// The ways that a try can fail which NOTES.md says are tried again.
+type Mishap = busy | broken | bad_gateway | down | late | silent | reset | cut(Framing, Percent)
+
+fn steps_of(mishap: Mishap, page: Str) -> List<Step> {
+  match mishap {
+    :busy => response_steps(0, 429, "")
+    :broken => response_steps(0, 500, "")
+    :bad_gateway => response_steps(0, 502, "")
+    :down => response_steps(0, 503, "")
+    :late => response_steps(0, 504, "")
+    :silent => []
+    :reset => [Step { action: :reset }]
+    :cut(framing, percent) => {
+      reply = "HTTP/1.1 200 OK\r\n" + match framing {
+        :with_length => "content-length: {page.size}\r\n\r\n{page}"
+        :chunked => "transfer-encoding: chunked\r\n\r\n{page.size.hex(1)}\r\n{page}"
+        :until_close => "\r\n{page}"
+      }
+
+      [test_peers.send(0, reply[..reply.size * percent / 100]), Step { action: :close }]
+    }
+  }
+}
+
+test "a long log is read whole, however the first four tries of each page fail" (
+  mishaps: List<Mishap>,
+) {
+  failures = mishaps.first_items(4)
+  var flash = Flash { oldest: 1, size: 60, page_size: 1 }
+  outcome = read_from((position, after) => {
+    page = flash.serve(after)
+    mishap = failures.get(position % (failures.size + 1)) else return response_steps(0, 200, page)
+    steps_of(mishap, page)
+  }, interval: 100ms)
+
+  expect outcome.archive?.records.size == 60
+  expect outcome.requests.size == 61 * (failures.size + 1)
 }
 
 test "a device that asks for a wait gets it" {
