@@ -14,19 +14,11 @@ pub spec fn Device.is_paced_at(self, interval: Duration) -> Bool {
 // The time between two requests. The longest is the rate limiter's own limit, a year.
 pub type Interval = Duration where 0s < it <= 366 * 24h, "must be above 0 and at most a year"
 
-// Reading a page changes nothing, so it can be tried again. Each try waits for its own turn.
 pub fn at(url: Url, interval: Interval) -> Device {
   claim if succeeds { result.is_paced_at(interval) }
 
   max_rate = rate_limit.WindowLimit { n: 1, per: interval }
-  retry = web.Retry {
-    max_attempts: 5,
-    statuses: [429, 500, 502, 503, 504],
-    first_delay: 500ms,
-    time_limit: forever,  // By default, a Retry-After of a minute would make it give up.
-  }
-
-  Device { api: web.Client { site: web.site(url), max_rate, retry } }
+  Device { api: web.Client { site: web.site(url), max_rate } }
 }
 
 spec fn is_copy_of(record: Record, entry: Entry) -> Bool {
@@ -94,8 +86,8 @@ pub fn Device.read_log(self) -> Archive {
   }
 
   // Every request goes through this device's client, and so waits its turn.
-  claim before web.Client.get_json(api, _) { api.max_rate == @api.max_rate }
-  claim never uses network except [web.Client.get_json]
+  claim before web.Client.send(api, _, _) { api.max_rate == @api.max_rate }
+  claim never uses network except [web.Client.send]
 
   var progress = pager.start(@read_page(none)) else return Archive.new()
   while not progress.is_done() { progress.add_page(@read_page(progress.cursor())) }
@@ -103,9 +95,48 @@ pub fn Device.read_log(self) -> Archive {
 }
 
 fn Device.read_page(self, cursor: u16?) -> Page {
-  claim if succeeds { last web.Client.get_json<Page> returned result }
-  claim web.Client.get_json.calls.size <= 1
+  claim if succeeds { last web.Response.parse_json<Page> returned result }
+  claim web.with_retries.calls.size <= 1
 
-  seq = cursor else return @api.get_json<Page>("/log")
-  @api.get_json<Page>("/log?after={seq}")
+  call = web.Request {
+    headers: [("accept", "application/json")],
+    decompress: true,
+    allow_close_delimited: true,  // A page's JSON shows whether it's whole.
+    truncate_body: true,          // This keeps the Retry-After of an error whose body broke off.
+  }
+
+  // Reading a page changes nothing, so it can be tried again. A client's own `retry` won't do, as
+  // it stops retrying a site that has failed often, however well the read is getting on.
+  retry = web.Retry {
+    max_attempts: 5,
+    statuses: [429, 500, 502, 503, 504],
+    first_delay: 500ms,
+    time_limit: forever,  // By default, a Retry-After of a minute would make it give up.
+    retry_truncated: true,
+  }
+
+  sent = web.with_retries(call, retry, () => @try_page(cursor, call))
+  sent.require_success(call).parse_json<Page>()
+}
+
+fn Device.try_page(self, cursor: u16?, call: web.Request) -> web.SendResult {
+  claim web.Client.send.calls.size <= 1
+
+  path: Url = if cursor is some(seq) { "/log?after={seq}" } else { "/log" }
+
+  // Without `:once`, a request whose kept connection closes is sent again straight away.
+  sent = @api.send(path, web.Request { ..call, effect: :once })
+  if sent is :response(reply) and reply.ok() {
+    if reply.truncated { return :too_large(reply.status, :body) }
+    if is_cut_short(reply) { return :truncated(reply.status, :ended_early) }
+  }
+
+  sent
+}
+
+// A page with no length ends when its connection closes, so only its JSON shows that it was cut.
+fn is_cut_short(reply: web.Response) -> Bool {
+  if not reply.maybe_truncated { return false }
+  _ = reply.json() catch e { return e.cause is :not_json }
+  false
 }

@@ -324,7 +324,8 @@ test "a long log is read whole, however the first four tries of each page fail" 
 
 test "a device that asks for a wait gets it" {
   var flash = Flash { oldest: 1, size: 8 }
-  busy = "HTTP/1.1 {each(429, 503)} Busy\r\nretry-after: 90\r\ncontent-length: 0\r\n\r\n"
+  lost_bytes = each(0, 9)
+  busy = "HTTP/1.1 {each(429, 503)} Busy\r\nretry-after: 90\r\ncontent-length: {lost_bytes}\r\n\r\n"
   outcome = read_from((position, after) => {
     if position == 1 { return [test_peers.send(0, busy), Step { action: :close }] }
     response_steps(0, 200, flash.serve(after))
