@@ -246,7 +246,9 @@ test "a device that drops a kept connection isn't asked again at once" {
 
 test "a request that's slow to arrive isn't followed too soon" {
   var flash = Flash { oldest: 1, size: 8 }
-  outcome = read_from((_, after) => response_steps(0, 200, flash.serve(after)), [:delay(400)])
+  first_ms = each(400, 1000)
+  dials: List<fake_net.ConnectOutcome> = [:delay(first_ms), :delay(each(first_ms, 0))]
+  outcome = read_from((_, after) => response_steps(0, 200, flash.serve(after)), dials)
   expect outcome.counts() == [1, 2, 3, 4, 5, 6, 7, 8] and outcome.pauses_ms()[0] >= 500
 }
 
