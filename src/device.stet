@@ -1,14 +1,15 @@
 // Reads the whole log from the device's diagnostics endpoint.
 import rate_limit
+import tasks
 import web
 import ./archive { Archive, Record }
 import ./pager { Entry, Page }
 
-pub type Device { api: web.Client }
+pub type Device { api: web.Client, interval: Interval }
 
-// Whether the client's limit is one request in each `interval`.
+// Whether the device's pace, and its client's limit, is one request in each `interval`.
 pub spec fn Device.is_paced_at(self, interval: Duration) -> Bool {
-  @api.max_rate is some(limit) and limit.n == 1 and limit.per == interval
+  @interval == interval and @api.max_rate is some(limit) and limit.n == 1 and limit.per == interval
 }
 
 // The time between two requests. The longest is the rate limiter's own limit, a year.
@@ -18,7 +19,7 @@ pub fn at(url: Url, interval: Interval) -> Device {
   claim if succeeds { result.is_paced_at(interval) }
 
   max_rate = rate_limit.WindowLimit { n: 1, per: interval }
-  Device { api: web.Client { site: web.site(url), max_rate } }
+  Device { api: web.Client { site: web.site(url), max_rate }, interval }
 }
 
 spec fn is_copy_of(record: Record, entry: Entry) -> Bool {
@@ -89,6 +90,12 @@ pub fn Device.read_log(self) -> Archive {
   claim before web.Client.send(api, _, _) { api.max_rate == @api.max_rate }
   claim never uses network except [web.Client.send]
 
+  // A whole interval passes between the end of one request and the start of the next. So they reach
+  // the device at least that far apart, however long either is on its way.
+  claim before web.Client.send(_, _, _) {
+    after web.Client.send returned _ { rest(@interval) returned true }
+  }
+
   var progress = pager.start(@read_page(none)) else return Archive.new()
   while not progress.is_done() { progress.add_page(@read_page(progress.cursor())) }
   progress.archive
@@ -140,3 +147,6 @@ fn is_cut_short(reply: web.Response) -> Bool {
   _ = reply.json() catch e { return e.cause is :not_json }
   false
 }
+
+// Returns whether it waited for the whole time. A claim can't name `tasks.sleep` itself.
+fn rest(time: Duration) -> Bool { tasks.sleep(time) is :woke }

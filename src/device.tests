@@ -252,6 +252,23 @@ test "a request that's slow to arrive isn't followed too soon" {
   expect outcome.counts() == [1, 2, 3, 4, 5, 6, 7, 8] and outcome.pauses_ms()[0] >= 500
 }
 
+type DelayMs = Int where 0 <= it <= 3000
+
+test "requests reach the device an interval apart, however long each takes and however it ends" (
+  delays: List<DelayMs>,
+  mishaps: List<Mishap?>,
+) {
+  var flash = Flash { oldest: 1, size: 8, page_size: 1 }
+  dials = delays.map(ms => fake_net.ConnectOutcome.delay(ms))
+  outcome = read_from((position, after) => {
+    page = flash.serve(after)
+    some(some(mishap)) = mishaps.get(position) else return response_steps(0, 200, page)
+    steps_of(mishap, page)
+  }, dials, 2s)
+
+  expect outcome.requests.size >= 5 and outcome.pauses_ms().all(pause => pause >= 2000)
+}
+
 test "a page with no length is read to the close, and refused if it's cut short" {
   var flash = Flash { oldest: 1, size: 2 }
   page = flash.serve(none)
