@@ -18,7 +18,8 @@ chosen here, and have to be checked against the real services. In particular:
 - **Does the log hold a whole lap, or nearly?** If so, a record's number is used again as soon as
   it's overwritten, and `after` then names the wrong record. A device that overtakes the cursor
   makes the run fail, where a shorter log would get a gap.
-- **How fast may the diagnostics endpoint be asked?** The default is a request every 500 ms.
+- **How fast may the diagnostics endpoint be asked?** The default is a wait of 500 ms before each
+  request, counted from the end of the one before.
 - **Does the desk honor `Idempotency-Key`?** If it doesn't, an upload that's sent again after a lost
   reply is filed twice.
 

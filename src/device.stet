@@ -129,6 +129,10 @@ fn Device.read_page(self, cursor: u16?) -> Page {
 fn Device.try_page(self, cursor: u16?, call: web.Request) -> web.SendResult {
   claim web.Client.send.calls.size <= 1
 
+  // The client's limit counts from when a request starts, but a slow one reaches the device later.
+  // The first request waits too, in case another run has only just ended.
+  if not rest(@interval) { return :canceled(none) }
+
   path: Url = if cursor is some(seq) { "/log?after={seq}" } else { "/log" }
 
   // Without `:once`, a request whose kept connection closes is sent again straight away.
