@@ -377,6 +377,7 @@ test "a reply that isn't a page gives no archive" {
   body = each(
     "<html>",
     "\{\}",
+    `{"error":"the flash is busy","records":[]}`,
     `{"newest":1,"records":[{"seq":65536,"event":"a"}]}`,
     `{"newest":-1,"records":[{"seq":1,"event":"a"}]}`,
     `{"newest":1,"records":[{"seq":1}]}`,
