@@ -385,6 +385,22 @@ test "a reply that isn't a page gives no archive" {
   expect read_from((_, _) => response_steps(0, 200, body)).archive is none
 }
 
+test "a page that lacks any one of its fields gives no archive" {
+  size = each(0, 1, 9)
+  name = each("newest", "records", "seq", "event")
+  spoiled_position = each(0..4)
+  var flash = Flash { oldest: 1, size }, was_spoiled = false
+  outcome = read_from((position, after) => {
+    page = flash.serve(after)
+    if position != spoiled_position { return response_steps(0, 200, page) }
+    spoiled = page.replace("\"{name}\":", `"other":`)
+    was_spoiled = spoiled != page
+    response_steps(0, 200, spoiled)
+  })
+
+  expect (outcome.archive is none) == was_spoiled
+}
+
 test "only a record's number and event are kept, and half a surrogate pair is replaced" {
   body = `{"newest":1,"records":[{"seq":1,"event":"a\u0000\ud800","level":"warn"}]}`
   expect read_from((_, _) => response_steps(0, 200, body)).archive?.records
