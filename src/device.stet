@@ -1,9 +1,10 @@
 // Reads the whole log from the device's diagnostics endpoint.
+import json { Json }
 import rate_limit
 import tasks
 import web
 import ./archive { Archive, Record }
-import ./pager { Entry, Page }
+import ./pager { BadPage, Entry, Page }
 
 pub type Device { api: web.Client, interval: Interval }
 
@@ -101,8 +102,16 @@ pub fn Device.read_log(self) -> Archive {
   progress.archive
 }
 
+// A page as it's sent. Only a null `newest` means an empty log, so it's told from a missing one.
+data SentPage is Json { newest: u16??, records: List<Entry> }
+
 fn Device.read_page(self, cursor: u16?) -> Page {
-  claim if succeeds { last web.Response.parse_json<Page> returned result }
+  claim if succeeds {
+    last web.Response.parse_json<SentPage> returned page
+      and page.newest == some(result.newest)
+      and page.records == result.records
+  }
+
   claim web.with_retries.calls.size <= 1
 
   call = web.Request {
@@ -123,7 +132,9 @@ fn Device.read_page(self, cursor: u16?) -> Page {
   }
 
   sent = web.with_retries(call, retry, () => @try_page(cursor, call))
-  sent.require_success(call).parse_json<Page>()
+  page = sent.require_success(call).parse_json<SentPage>()
+  newest = page.newest else fail BadPage.no_newest
+  Page { newest, records: page.records }
 }
 
 fn Device.try_page(self, cursor: u16?, call: web.Request) -> web.SendResult {

@@ -9,7 +9,7 @@ part honest_pages
 pub data Entry is Json { seq: u16, event: Text }
 
 // `newest` is the number of the newest record in the whole log, or none if the log is empty.
-pub data Page is Json { newest: u16?, records: List<Entry> }
+pub data Page { newest: u16?, records: List<Entry> }
 
 // The reasons that a page can't be trusted.
 pub type BadPage = no_newest | nothing_new | out_of_step(seq: u16) | conflict(seq: u16)
