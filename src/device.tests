@@ -209,6 +209,12 @@ test "a whole lap that's outrun in each of its first two pages answers just as a
   for _ in 0..2 { expect whole.serve(none) == short.serve(none) }
 }
 
+test "a whole lap that's outrun in each of its first two pages gives no archive" {
+  page_size = each(1, 4)
+  var flash = Flash { oldest: 0, size: 65_536, page_size, writes_in_page: [page_size, page_size] }
+  expect read_flash(edit flash).archive is none
+}
+
 test "a request that fails is tried again, and no sooner than the rate allows" {
   var flash = Flash { oldest: 1, size: 8 }
   failure = each(
