@@ -194,13 +194,27 @@ test "a log near a whole lap is read truly or refused, whenever it's written to"
     writes_in_page: bursts_in_page.map(record_count),
   }
 
-  // This leaves out the one kind of device that no reader could catch: see the next test.
-  if flash.writes_in_page is [first, second, ..]
-      and min(first, second) >= record_count(spare) + flash.page_size {
-    flash.writes_in_page[1] = 0
+  expect_true_read(edit flash)
+}
+
+test "a log whose first page hides a lap gives no archive, however busy it is afterward" (
+  spare: Small,
+  page_size: Small,
+  overlap: Small,
+  first_burst: Small,
+  bursts: List<Burst>,
+  bursts_in_page: List<Burst>,
+) {
+  var flash = Flash {
+    oldest: 65_530,
+    size: 65_537 - spare,
+    page_size,
+    overlap: overlap - 1,
+    writes: bursts.map(record_count),
+    writes_in_page: [spare - 1 + first_burst] + bursts_in_page.map(record_count),
   }
 
-  expect_true_read(edit flash)
+  expect read_flash(edit flash).archive is none
 }
 
 test "a whole lap that's outrun in each of its first two pages answers just as a short log does" {

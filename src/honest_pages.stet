@@ -60,6 +60,24 @@ spec fn Truth.can_show_a_hidden_lap(self, pager: Pager) -> Bool {
   }
 }
 
+// Whether the page starts where a pager that's unsure of its goal asked it to, in a log that holds
+// a lap at most, and has moved by less than one. The pager's `newest` may be any number of laps too
+// low, and `newest_before` is what it should have been.
+spec fn Truth.answers_a_check(self, pager: Pager) -> Bool {
+  first = @records.first() else return false
+  newest_before = counted_back(@newest, sequence.wrap(pager.newest))
+  starts_as_asked = if pager.cursor() is some(seq) {
+    @newest - 65_536 < first.sequence <= counted_back(newest_before, seq) + 1
+  } else {
+    newest_before - 65_536 < first.sequence < pager.archive.records[0].sequence + 65_536
+  }
+
+  not pager.is_goal_sure
+    and pager.goal <= pager.newest < pager.goal + 65_535
+    and pager.newest <= newest_before
+    and starts_as_asked
+}
+
 // Whether each entry is near the last one read, and is either new or one of `held`.
 spec fn fit_after(held: [Record], entries: [Entry], newest: Int) -> Bool {
   held.last() is some(last)

@@ -174,6 +174,13 @@ pub fn Pager.add_page(edit self, page: Page) {
     }
   }
 
+  // Nor is it trusted after a page that can't show it.
+  claim every truth: Truth {
+    if succeeds and @is_goal_sure and truth.is_told_by(page) and truth.answers_a_check(old self) {
+      @newest == truth.newest
+    }
+  }
+
   newest_seq = page.newest else fail BadPage.no_newest
   @newest += sequence.distance(sequence.wrap(@newest), newest_seq)
 
