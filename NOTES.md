@@ -11,10 +11,9 @@ chosen here, and have to be checked against the real services. In particular:
   by a multiple of 65,536.
 - **Can the device write between reading a page's records and reading `newest`?** It's assumed that
   it can. That matters only for a log of nearly 65,536 records, or a huge burst. If the writes use a
-  number again while it's in the page, the run fails. But a lap is missed, and part of the log is
-  uploaded as the whole, if they use again every number in each of the first two pages, or if over
-  32,768 are written during the first. Those pages are then just what a shorter log would serve. A
-  device that read both under one lock, or sent its log's size, would rule this out.
+  number again while it's in the page, the run fails. But if over 32,768 are written during the
+  first page, a lap can be missed, and records from two laps are uploaded with no gap between them.
+  A device that read both under one lock, or sent its log's size, would rule this out.
 - **Does the log hold a whole lap, or nearly?** If so, a record's number is used again as soon as
   it's overwritten, and `after` then names the wrong record. A device that overtakes the cursor
   makes the run fail, where a shorter log would get a gap.
@@ -37,7 +36,7 @@ chosen here, and have to be checked against the real services. In particular:
 ## Other rules
 - A number that's exactly 32768 from the last full count is taken to be ahead of it.
 - Paging stops with the first page that reaches or passes the record that was newest at the first
-  request, though a log that seems short always gets its second request. Events written after that
+  request, though a log that seems short always gets its checks first. Events written after that
   page are left for the next run.
 - Full counts start afresh in each run, so two archives only agree modulo 65536.
 - Records that were overwritten before the first page aren't a gap, since nothing comes before them.

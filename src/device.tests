@@ -217,10 +217,15 @@ test "a log whose first page hides a lap gives no archive, however busy it is af
   expect read_flash(edit flash).archive is none
 }
 
-test "a whole lap that's outrun in each of its first two pages answers just as a short log does" {
+test "a short log whose first two pages are those of an outrun lap is read" {
   var whole = Flash { oldest: 0, size: 65_536, writes_in_page: [4, 4] }
   var short = Flash { oldest: 0, size: 4, writes: [4] }
   for _ in 0..2 { expect whole.serve(none) == short.serve(none) }
+
+  short = Flash { oldest: 0, size: 4, writes: [4] }
+  outcome = read_flash(edit short)
+  expect outcome.requests.map(request => request.path) == ["/log", "/log", "/log?after=2"]
+  expect outcome.counts() == [0, 1, 2, 3, 4, 5, 6, 7]
 }
 
 test "a whole lap that's outrun in each of its first two pages gives no archive" {

@@ -38,11 +38,16 @@ spec fn Truth.joins(self, held: [Record]) -> Bool {
     and every record in @records { record.sequence > last.sequence or held.has(record) }
 }
 
-// Whether the page joins the archive, and gets further if it has to.
+// Whether the page joins the archive, gets further if it has to, and doesn't start before a record
+// that was the oldest.
 spec fn Truth.can_follow(self, pager: Pager) -> Bool {
   @joins(pager.archive.records)
     and pager.newest <= @newest < pager.newest + 65_536
-    and (not pager.is_goal_sure or @records[@records.size - 1].sequence > last_count(pager.archive))
+    and match pager.check {
+      :ask_for_oldest => true
+      :ask_before(oldest) => @records[0].sequence >= oldest
+      :passed => @records[@records.size - 1].sequence > last_count(pager.archive)
+    }
 }
 
 // Whether the device has written less than a lap since the pager's `newest`, and the page doesn't
@@ -72,7 +77,7 @@ spec fn Truth.answers_a_check(self, pager: Pager) -> Bool {
     newest_before - 65_536 < first.sequence < pager.archive.records[0].sequence + 65_536
   }
 
-  not pager.is_goal_sure
+  not pager.is_goal_sure()
     and pager.goal <= pager.newest < pager.goal + 65_535
     and pager.newest <= newest_before
     and starts_as_asked
@@ -130,6 +135,40 @@ proof fn near_pages_are_placed_truly(last: Int, page: Page) {
         and are_near(last, page.records, truth.newest)
         and every record in truth.records { record.sequence > last - 32_768 } {
       truth.has_no_reused_number()
+    }
+  }
+}
+
+// If `newest` were a lap too low, a record from the first lap would be counted before the archive.
+proof fn first_lap_shows_newest(held: [Record], page: Page, newest: Int) {
+  require not held.is_empty() and every record in held { held[0].sequence <= record.sequence }
+  require every entry in page.records {
+    any record in held { is_served_as(record, entry, newest) }
+  }
+
+  claim every truth: Truth {
+    if truth.is_told_by(page)
+        and newest <= truth.newest
+        and (truth.newest - newest) % 65_536 == 0
+        and any record in truth.records {
+          truth.newest - 65_536 < record.sequence < held[0].sequence + 65_536
+        } {
+      newest == truth.newest
+    }
+  }
+}
+
+// If `newest` were a lap too low, the page would begin after the goal, or before the oldest record.
+proof fn passed_check_shows_newest(pager: Pager, page: Page, newest: Int, first_count: Int) {
+  require page.newest is some(seq) and newest == counted_on(pager.newest, seq)
+  require page.records.first() is some(first) and first_count == counted_back(newest, first.seq)
+  require not pager.archive.records.is_empty() and first_count >= pager.archive.records[0].sequence
+  require if pager.check is :ask_before(oldest) { first_count >= oldest }
+  claim every truth: Truth {
+    if truth.is_told_by(page)
+        and truth.answers_a_check(pager)
+        and (pager.check is not :ask_for_oldest or first_count <= pager.goal) {
+      newest == truth.newest
     }
   }
 }

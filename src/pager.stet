@@ -26,19 +26,21 @@ BadPage is Shown {
   }
 }
 
+// A first page can't show that a log is short. If the device writes a few records before it reads
+// `newest`, a log of a whole lap seems to hold just those few. So the pager checks:
+// - It asks for the oldest records again. A log that hid a lap now begins after the goal, but so
+//   does a short one that has been overwritten since.
+// - To tell those apart, it asks for what follows a number from before that `oldest` record. A
+//   short log starts at its oldest again, but a whole lap has that number, and so seems to go back.
+type Check = ask_for_oldest | ask_before(oldest: Int) | passed
+
 // `newest` is the count of the device's newest record as of the latest page, and `goal` is what
 // that was at the first page. Paging stops at `goal`, or it could chase a busy device forever.
-//
-// A first page can't show that a log is short. If the device writes a few records before it reads
-// `newest`, a log of a whole lap seems to hold just those few. Such a log then seems to begin after
-// its own end, so the pager asks for the oldest records once more before `is_goal_sure`.
-pub type Pager {
-  pub readonly archive: Archive,
-  newest: Int,
-  pub readonly goal: Int,
-  pub readonly is_goal_sure: Bool,
-}
+pub type Pager { pub readonly archive: Archive, newest: Int, pub readonly goal: Int, check: Check }
   claim not @archive.records.is_empty() and has_no_long_jump(@archive.records)
+  claim if @check is :ask_before(oldest) { @goal < oldest <= @newest }
+
+fn Pager.is_goal_sure(self) -> Bool { @check is :passed }
 
 // Whether each record is at most half a lap ahead of the one before it.
 pub spec fn has_no_long_jump(records: [Record]) -> Bool {
@@ -85,7 +87,8 @@ pub fn start(page: Page) -> Pager? {
       and pager.archive.records[0].sequence == oldest.seq
       and pager.newest == counted_on(oldest.seq, seq)
       and pager.goal == pager.newest
-      and pager.is_goal_sure == (pager.goal - oldest.seq >= 32_768)
+      and pager.is_goal_sure() == (pager.goal - oldest.seq >= 32_768)
+      and pager.check is not :ask_before(_)
       and are_near(oldest.seq, page.records, pager.newest)
   }
 
@@ -122,12 +125,13 @@ pub fn start(page: Page) -> Pager? {
   add_entries(edit archive, page.records, newest)
 
   // To hide a lap behind more than half a lap, the device would have to write as many in one page.
-  Pager { archive, newest, goal: newest, is_goal_sure: newest - oldest.seq >= sequence.half }
+  check: Check = if newest - oldest.seq >= sequence.half { :passed } else { :ask_for_oldest }
+  Pager { archive, newest, goal: newest, check }
 }
 
 // Adds the page that the device served for `cursor`.
 pub fn Pager.add_page(edit self, page: Page) {
-  // Nothing is lost, nothing is made up, and every page that follows a cursor gets further.
+  // Nothing is lost, nothing is made up, and every page after the checks gets further.
   claim @archive.records.starts_with(old @archive.records)
   claim if succeeds {
     every entry in page.records {
@@ -140,7 +144,7 @@ pub fn Pager.add_page(edit self, page: Page) {
       or any entry in page.records { is_served_as(record, entry, @newest) }
   }
 
-  claim if succeeds and old @is_goal_sure { @archive.records.size > old @archive.records.size }
+  claim if succeeds and old @is_goal_sure() { @archive.records.size > old @archive.records.size }
 
   // The goal stays put, and `newest` moves on by the fewest writes that the page allows.
   claim @goal == old @goal
@@ -149,7 +153,13 @@ pub fn Pager.add_page(edit self, page: Page) {
   }
 
   claim if succeeds { are_near(last_count(old @archive), page.records, @newest) }
-  claim @is_goal_sure == (old @is_goal_sure or succeeds)
+
+  // The checks end after two pages at most, and after one if the goal is still in the log.
+  claim if fails { @check == old @check }
+  claim if succeeds and not @is_goal_sure() {
+    old @check is :ask_for_oldest
+      and @check == :ask_before(counted_back(@newest, page.records[0].seq))
+  }
 
   // A good page is accepted, and its counts are the true ones.
   claim every truth: Truth {
@@ -176,7 +186,7 @@ pub fn Pager.add_page(edit self, page: Page) {
 
   // Nor is it trusted after a page that can't show it.
   claim every truth: Truth {
-    if succeeds and @is_goal_sure and truth.is_told_by(page) and truth.answers_a_check(old self) {
+    if succeeds and @is_goal_sure() and truth.is_told_by(page) and truth.answers_a_check(old self) {
       @newest == truth.newest
     }
   }
@@ -185,30 +195,47 @@ pub fn Pager.add_page(edit self, page: Page) {
   @newest += sequence.distance(sequence.wrap(@newest), newest_seq)
 
   size_before = @archive.records.size
+  last_before = last_count(@archive)
   proof good_pages_fit(@archive.records, page)
   add_entries(edit @archive, page.records, @newest)
   proof counts_are_true(@archive.records, page)
   proof near_pages_are_placed_truly(last_count(old @archive), page)
-  if page.records.is_empty() or (@is_goal_sure and @archive.records.size == size_before) {
-    fail BadPage.nothing_new
+  proof first_lap_shows_newest(@archive.records, page, @newest)
+  first = page.records.first() else fail BadPage.nothing_new
+  first_count = sequence.unwrap(last_before, first.seq)
+  match @check {
+    :ask_for_oldest => @check = if first_count > @goal { :ask_before(first_count) } else { :passed }
+    :ask_before(oldest) => {
+      if first_count < oldest { fail BadPage.out_of_step(first.seq) }
+      @check = :passed
+    }
+    :passed => if @archive.records.size == size_before { fail BadPage.nothing_new }
   }
 
-  @is_goal_sure = true
+  proof passed_check_shows_newest(old self, page, @newest, first_count)
 }
 
 // The number of the record that the next page should follow, or none if it should start at the
 // oldest.
 pub fn Pager.cursor(self) -> u16? {
-  claim (result is not none) == @is_goal_sure
-  claim if result is some(seq) { seq == last_count(@archive).floor_mod(65_536) }
+  claim (result is none) == (@check is :ask_for_oldest)
+  claim if @is_goal_sure() and result is some(seq) { seq == last_count(@archive).floor_mod(65_536) }
+  claim if @check is :ask_before(oldest) and result is some(seq) {
+    seq == (oldest - 2).floor_mod(65_536)
+  }
 
-  if @is_goal_sure { sequence.wrap(last_count(@archive)) } else { none }
+  match @check {
+    :ask_for_oldest => none
+    // The record that follows has to be from before the oldest too.
+    :ask_before(oldest) => sequence.wrap(oldest - 2)
+    :passed => sequence.wrap(last_count(@archive))
+  }
 }
 
 pub fn Pager.is_done(self) -> Bool {
-  claim result == (@is_goal_sure and any record in @archive.records { record.sequence >= @goal })
+  claim result == (@is_goal_sure() and any record in @archive.records { record.sequence >= @goal })
 
-  @is_goal_sure and last_count(@archive) >= @goal
+  @is_goal_sure() and last_count(@archive) >= @goal
 }
 
 fn last_count(archive: Archive) -> Int {

@@ -64,6 +64,21 @@ test "a log that only seemed short is refused" {
   expect not pager.is_done()
 }
 
+test "a log that begins after its goal is asked for what follows a number before its oldest" {
+  var pager = after_first_page([7, 8], newest: 8)
+  pager.add_page(page_of([9, 10], newest: 10))
+  expect not pager.is_done() and pager.cursor() == 7
+
+  if each(false, true) {
+    // A whole lap has that number. Even the same event as before doesn't hide that.
+    expect pager.add_page(page_of([8, 9], newest: 10)) fails :out_of_step(8)
+    expect not pager.is_done()
+  } else {
+    pager.add_page(page_of([9, 10], newest: 10))
+    expect pager.is_done() and pager.counts() == [7, 8, 9, 10]
+  }
+}
+
 test "a page with no records doesn't show that a log is short" {
   var pager = after_first_page([7, 8], newest: 8)
   expect pager.add_page(page_of([], newest: 8)) fails :nothing_new
