@@ -52,6 +52,7 @@ proof fn one_more_line(text: [u8], records: [Record], line: [u8], record: Record
     prove text == start + ['\n'] + []
   }
 
+  // The new line takes the place of the empty last part, and a new empty one follows it.
   prove (text + line + ['\n']).parts('\n') == text.parts('\n')[..records.size] + [line, []]
 }
 
