@@ -3,7 +3,7 @@ import client
 import fake_net
 import test_peers { Step, response_steps, with_peers }
 import ./archive { Gap, Record }
-import ./fake_flash { Flash, event_of }
+import ./fake_flash { Flash, damaged_page, event_of }
 
 with fake_net, Http = client.new_pool(quiet: true)
 
@@ -430,4 +430,24 @@ test "only a record's number and event are kept, and half a surrogate pair is re
   body = `{"newest":1,"records":[{"seq":1,"event":"a\u0000\ud800","level":"warn"}]}`
   expect read_from((_, _) => response_steps(0, 200, body)).archive?.records
     == [Record { sequence: 1, event: "a\u{0}\u{fffd}" }]
+}
+
+// Reads a log of one page.
+fn read_only_page(page: [u8], framing: Framing = :with_length) -> Outcome {
+  body = match framing {
+    :with_length => concat(["content-length: {page.size}\r\n\r\n", page])
+    :chunked =>
+      concat(["transfer-encoding: chunked\r\n\r\n{page.size.hex(1)}\r\n", page, "\r\n0\r\n\r\n"])
+    :until_close => concat(["\r\n", page])
+  }
+
+  reply = concat(["HTTP/1.1 200 OK\r\nconnection: close\r\n", body])
+  read_from((_, _) => [Step { action: :send(copy reply) }, Step { action: :close }])
+}
+
+test "a damaged page with no length isn't taken for one that was cut short" {
+  outcome = read_only_page(damaged_page(), :until_close)
+  expect outcome.archive?.records.map(record => record.event)
+    == ["boot", "volt\u{fffd}\u{fffd}", "caf\u{fffd}"]
+  expect outcome.requests.map(request => request.path) == ["/log", "/log"]
 }

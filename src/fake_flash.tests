@@ -50,3 +50,14 @@ pub fn Flash.serve(edit self, after: Int?) -> Text {
   if not @writes.is_empty() { @write(@writes.remove(0)) }
   "\{\"newest\":{newest},\"records\":[{records.join(",")}]\}"
 }
+
+// A log of three records, two of which a power cut has left half written.
+pub fn damaged_page() -> List<u8> {
+  concat([
+    `{"newest":3,"records":[{"seq":1,"event":"boot"},{"seq":2,"event":"volt`,
+    [0xff, 0xff],
+    `"},{"seq":3,"event":"caf`,
+    [0xc3],
+    `"}]}`,
+  ])
+}

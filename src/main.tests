@@ -5,7 +5,7 @@ import tasks
 import server/scenarios {
   CommandResult, FakeResponse, PeerRequest, Peers, peer_address, run_command, set_peer,
 }
-import ./fake_flash { Flash }
+import ./fake_flash { Flash, damaged_page }
 
 with scenarios
 
@@ -14,6 +14,7 @@ data Upload { case_id: Text, summary: Text, archive: Text }
 // By default, the log rolls over, and two records are overwritten after the first page.
 shared type Services {
   flash: Flash = Flash { oldest: 65_533, size: 5, page_size: 2, overlap: 1, writes: [4] },
+  device_replies: List<FakeResponse> = [],  // for the next requests in turn, in place of the flash
   device_calls: List<Moment> = [],
   uploads: Map<Text, Upload> = Map(),     // by idempotency key
   desk_replies: List<FakeResponse> = [],  // for the next uploads in turn. Each later one gets a 201
@@ -25,6 +26,7 @@ Services is Peers {
     if request.peer == "device" {
       expect request.route == ["GET", "log"] and request.header("authorization") is none
       @device_calls.push(request.at)
+      if not @device_replies.is_empty() { return @device_replies.remove(0) }
       return FakeResponse { body: @flash.serve(request.query.get("after")?.to_int()) }
     }
 
@@ -88,6 +90,24 @@ test "an empty log is uploaded as an empty archive"
   with_services(() => {
     expect page_and_upload() == CommandResult { stdout: "Uploaded 0 records, with no gaps.\n" }
     expect Peers.uploads.values().map(upload => upload.archive) == [""]
+  })
+}
+
+// Has the device serve a log of one page, which is asked for twice.
+fn set_log(page: [u8]) {
+  Peers.device_replies = List.filled(2, FakeResponse { binary_body: copy page })
+}
+
+fn archived_lines() -> List<Text> {
+  Peers.uploads.values().flat_map(upload => upload.archive.lines().map(line => "{line}"))
+}
+
+test "a log with half-written records is uploaded" {
+  with_services(() => {
+    set_log(damaged_page())
+    expect page_and_upload() == CommandResult { stdout: "Uploaded 3 records, with no gaps.\n" }
+    expect archived_lines().map(line => json.parse(line).at("event").text())
+      == ["boot", "volt\u{fffd}\u{fffd}", "caf\u{fffd}"]
   })
 }
 
