@@ -451,3 +451,53 @@ test "a damaged page with no length isn't taken for one that was cut short" {
     == ["boot", "volt\u{fffd}\u{fffd}", "caf\u{fffd}"]
   expect outcome.requests.map(request => request.path) == ["/log", "/log"]
 }
+
+// The ways that text can be damaged, and how many U+FFFD each becomes (Unicode, section 3.9).
+table Damage       | bytes: [u8]              | marks: Int {
+  erased_byte      | [0xff]                   | 1
+  stray_tail       | [0x80]                   | 1
+  one_of_two       | [0xc3]                   | 1
+  two_of_three     | [0xe2, 0x82]             | 1
+  three_of_four    | [0xf0, 0x9f, 0x98]       | 1
+  overlong_quote   | [0xc0, 0xa2]             | 2
+  raw_surrogate    | [0xed, 0xa0, 0x80]       | 3
+  past_the_last    | [0xf4, 0x90, 0x80, 0x80] | 4
+  high_half_escape | `\ud83d`                 | 1
+  low_half_escape  | `\ude00`                 | 1
+}
+
+// A text in which each stretch that's whole may be followed by some damage.
+type DamagedText = List<(Text, Damage?)>
+
+// Returns the JSON string that the device sends. A dot keeps two pieces of damage from joining up.
+fn as_served(text: DamagedText) -> List<u8> {
+  var served: List<u8> = ['"']
+  for (whole, damage) in text {
+    quoted = json.quote(".{whole}")
+    served.extend(quoted[1..quoted.size - 1])
+    if damage is some(kind) { served.extend(kind.bytes) }
+  }
+
+  served + ['"']
+}
+
+fn as_mended(text: DamagedText) -> Text {
+  text.map(((whole, damage)) => ".{whole}" + "\u{fffd}".repeat(damage?.marks else 0)).join("")
+}
+
+test "damage in an event becomes U+FFFD, and the rest is kept, however the page is framed" (
+  event: DamagedText,
+  framing: Framing,
+) {
+  page = concat([`{"newest":1,"records":[{"seq":1,"event":`, as_served(event), `}]}`])
+  outcome = read_only_page(page, framing)
+  expect outcome.archive?.records == [Record { sequence: 1, event: as_mended(event) }]
+  expect outcome.requests.size == 2
+}
+
+test "damage outside a page's texts gives no archive" {
+  page = `{"newest":1,"records":[{"seq":1,"event":""}]}`
+  at = each(0..=page.size)
+  outcome = read_only_page(concat([page[..at], [0xff], page[at..]]), each(Framing.all))
+  expect (outcome.archive is not none) == page[..at].ends_with(`"event":"`)
+}
