@@ -150,7 +150,11 @@ fn Device.try_page(self, cursor: u16?, call: web.Request) -> web.SendResult {
   sent = @api.send(path, web.Request { ..call, effect: :once })
   if sent is :response(reply) and reply.ok() {
     if reply.truncated { return :too_large(reply.status, :body) }
-    if is_cut_short(reply) { return :truncated(reply.status, :ended_early) }
+
+    // A power cut can leave a record half written, with bytes that aren't UTF-8.
+    mended = web.Response { ..reply, body: reply.lossy_text().into_bytes() }
+    if is_cut_short(mended) { return :truncated(reply.status, :ended_early) }
+    return :response(mended)
   }
 
   sent
