@@ -111,6 +111,55 @@ test "a log with half-written records is uploaded" {
   })
 }
 
+test "a record's other fields are archived, and a record with none has no `fields`" {
+  with_services(() => {
+    timed = `{"seq":65535,"event":"boot","time":1799331738123456789,"level":"warn"}`
+    set_log(`{"newest":0,"records":[` + timed + `,{"seq":0,"event":"idle"}]}`)
+    expect page_and_upload().exit_code == 0
+    expect archived_lines() == [
+      `{"sequence":65535,"event":"boot","fields":{"level":"warn","time":1799331738123456789}}`,
+      `{"sequence":65536,"event":"idle"}`,
+    ]
+  })
+}
+
+test "fields stay on the record's line, and can't be mistaken for the archive's own names" {
+  with_services(() => {
+    record = `{"seq":4,"event":"read","sequence":9,"fields":null,"probe":{`
+      + "\n  \"volts\": [3.3,\r\n-0.25],\n  \"ok\": true\n"
+      + `}}`
+    set_log(`{"newest":4,"records":[` + record + `]}`)
+    expect page_and_upload().exit_code == 0
+    expect archived_lines() == [
+      `{"sequence":4,"event":"read","fields":`
+        + `{"fields":null,"probe":{"ok":true,"volts":[3.3,-0.25]},"sequence":9}}`,
+    ]
+  })
+}
+
+test "a repeat may be spaced and ordered differently, but has to have the same fields" {
+  (repeat, is_same) = each(
+    (`{"y": 2, "x": 1, "event": "a", "seq": 1}`, true),
+    (`{"seq":1,"event":"a","x":1,"y":3}`, false),
+    (`{"seq":1,"event":"a","x":1}`, false),
+    (`{"seq":1,"event":"a"}`, false),
+    (`{"seq":1,"event":"a","x":1,"y":2,"z":null}`, false),
+  )
+  with_services(() => {
+    for record in [`{"seq":1,"event":"a","x":1,"y":2}`, repeat] {
+      Peers.device_replies.push(FakeResponse { body: `{"newest":1,"records":[` + record + `]}` })
+    }
+
+    exit_code = page_and_upload().exit_code
+    if is_same {
+      expect exit_code == 0
+      expect archived_lines() == [`{"sequence":1,"event":"a","fields":{"x":1,"y":2}}`]
+    } else {
+      expect exit_code == 1 and Peers.uploads.is_empty()
+    }
+  })
+}
+
 test "--interval sets the pace" {
   with_services(() => {
     expect page_and_upload(options: "--interval 2m").exit_code == 0
