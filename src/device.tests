@@ -4,6 +4,7 @@ import fake_net
 import test_peers { Step, response_steps, with_peers }
 import ./archive { Gap, Record }
 import ./fake_flash { Flash, damaged_page, event_of }
+import ./report
 
 with fake_net, Http = client.new_pool(quiet: true)
 
@@ -500,4 +501,98 @@ test "damage outside a page's texts gives no archive" {
   at = each(0..=page.size)
   outcome = read_only_page(concat([page[..at], [0xff], page[at..]]), each(Framing.all))
   expect (outcome.archive is not none) == page[..at].ends_with(`"event":"`)
+}
+
+// The page of a log whose one record has these members after its number and its event.
+fn page_with(members: [u8]) -> List<u8> {
+  concat([`{"newest":1,"uptime":9,"records":[{"seq":1,"event":"a",`, members, `}]}`])
+}
+
+// What the desk would get.
+fn Outcome.lines(self) -> Text? { @archive.map(report.archive_lines) }
+
+fn line_with(members: Str) -> Text { `{"sequence":1,"event":"a","fields":{` + members + "\}\}\n" }
+
+type Samples = List<(Text, json.Sample)>
+
+fn fields_of(samples: Samples) -> json.Tree {
+  var fields = json.Sample.object(samples).tree()
+  for name in ["seq", "event"] { _ = fields.remove(name) }
+  fields
+}
+
+// Reads a record that's served with `first` on lines of their own, and again with `second` sorted.
+fn read_twice(first: json.Tree, second: json.Tree) -> Outcome {
+  read_from((position, _) => {
+    var record = if position == 0 { copy first } else { copy second }
+    expect record.put("seq", json.from_int(1)) and record.put("event", json.from_text("a"))
+    if position > 0 { record.sort() }
+    page = `{"newest":1,"records":[` + record.json() + `]}`
+    response_steps(0, 200, if position == 0 { json.pretty(page) } else { page })
+  })
+}
+
+test "any fields reach the record's one line, however they're spaced and ordered" (
+  samples: Samples,
+) {
+  fields = fields_of(samples)
+  lines = read_twice(fields, fields).lines() else panic("the log is read")
+  expect lines.count("\n") == 1
+  if fields.json() == `{}` {
+    expect lines == `{"sequence":1,"event":"a"}` + "\n"
+  } else {
+    expect json.equals(lines, `{"sequence":1,"event":"a","fields":` + fields.json() + `}`)
+  }
+}
+
+test "a repeat is refused just if one of its fields has changed" (
+  samples: Samples,
+  first: json.Sample,
+  second: json.Sample,
+) {
+  outcome = read_twice(fields_of(samples + [("x", first)]), fields_of(samples + [("x", second)]))
+  expect (outcome.archive is not none) == json.equals(first.tree().json(), second.tree().json())
+}
+
+test "a value that many readers would change or refuse is passed on as it's written" {
+  value = match each(0..4) {
+    0 => "[123456789012345678901234567890,0.12345678901234567890123,1e400,1.0,2.50,-0]"
+    1 => `"1799331738123456789"`
+    2 => `{"b":2,"b":1}`
+    else => {
+      depth = each(101, 20_000)
+      "[".repeat(depth) + "]".repeat(depth)
+    }
+  }
+
+  outcome = read_only_page(page_with(`"x":` + value), each(Framing.all))
+  expect outcome.lines() == line_with(`"x":` + value)
+}
+
+test "damage in a field's name or value becomes U+FFFD, and the rest is kept" (
+  text: DamagedText,
+  framing: Framing,
+) {
+  served = as_served(text)
+  mended = json.quote(as_mended(text))
+  members = concat([served, `:[`, served, `,{`, served, `:`, served, `}]`])
+  expect read_only_page(page_with(members), framing).lines()
+    == line_with("{mended}:[{mended},\{{mended}:{mended}\}]")
+}
+
+test "two fields whose names are alike once they're mended are both kept" {
+  members = concat([`"v`, each(Damage.all).bytes, `":2,"v`, [0xfe], `":1`])
+  lines = read_only_page(page_with(members), each(Framing.all)).lines() else panic("it's read")
+  expect lines.contains("\u{fffd}\":2") and lines.contains("\"v\u{fffd}\":1")
+}
+
+test "a page with no length is tried again wherever it's cut, even after a repeated name" {
+  page = page_with(`"x":{"b":2,"b":1},"x":"é"`)
+  size = each(0..page.size)
+  outcome = read_from((position, _) => {
+    reply = concat(["HTTP/1.0 200 OK\r\n\r\n", if position == 0 { page[..size] } else { page }])
+    [Step { action: :send(reply) }, Step { action: :close }]
+  })
+
+  expect outcome.lines() == line_with(`"x":{"b":2,"b":1},"x":"é"`) and outcome.requests.size == 3
 }
