@@ -27,6 +27,12 @@ None.
 - The run also fails if a newer record has taken the cursor's number by the time of a request, or
   the number of one of the page's records by the time of its `newest`. So a log of a whole lap that
   overtakes the cursor is refused, where a shorter one would get a gap.
+- A repeat of a record fails the run if its event or its fields differ. Spacing, order and escapes
+  aren't differences. Numbers are archived and compared as they're written, so 1 and 1.0 differ.
+- Fields are sorted by name. If a name comes twice, as when two damaged ones are mended alike, both
+  are kept, in the device's order. A second `seq` or `event` fails the run.
+- A part of a page that's nested over 10,000 levels deep is passed on unsorted, with its escapes as
+  they came.
 - An empty log is uploaded as an empty archive. If it gets its first record during the request, so
   that the page has a `newest` but no records, the run fails, and the next one reads it.
 - The desk confirms an upload with a 2xx, or with a 409 that has `x-already-done: 1`. A redirect

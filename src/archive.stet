@@ -1,8 +1,9 @@
 // The records that have been read, in order, and the gaps between them.
 import json { Json }
+import ./fields { Fields }
 
 // `sequence` is the record's full count.
-pub data Record is Json { sequence: Int, event: Text }
+pub data Record { sequence: Int, event: Text, fields: Fields? = none }
 
 pub type Archive { pub readonly records: List<Record> = [] }
   // Sequence numbers strictly increase, so no record appears twice.

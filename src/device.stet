@@ -4,6 +4,7 @@ import rate_limit
 import tasks
 import web
 import ./archive { Archive, Record }
+import ./fields { Fields }
 import ./pager { BadPage, Entry, Page }
 
 pub type Device { api: web.Client, interval: Interval }
@@ -24,7 +25,9 @@ pub fn at(url: Url, interval: Interval) -> Device {
 }
 
 spec fn is_copy_of(record: Record, entry: Entry) -> Bool {
-  record.event == entry.event and record.sequence.floor_mod(65_536) == entry.seq
+  record.event == entry.event
+    and record.fields == entry.fields
+    and record.sequence.floor_mod(65_536) == entry.seq
 }
 
 spec fn holds_every_page(records: [Record]) -> Bool {
@@ -103,13 +106,17 @@ pub fn Device.read_log(self) -> Archive {
 }
 
 // A page as it's sent. Only a null `newest` means an empty log, so it's told from a missing one.
-data SentPage is Json { newest: u16??, records: List<Entry> }
+data SentPage is Json { newest: u16??, records: List<SentRecord> }
+data SentRecord is Json { seq: u16, event: Text }
 
 fn Device.read_page(self, cursor: u16?) -> Page {
   claim if succeeds {
     last web.Response.parse_json<SentPage> returned page
       and page.newest == some(result.newest)
-      and page.records == result.records
+      and page.records.size == result.records.size
+      and every i, entry in result.records {
+        entry.seq == page.records[i].seq and entry.event == page.records[i].event
+      }
   }
 
   claim web.with_retries.calls.size <= 1
@@ -132,9 +139,20 @@ fn Device.read_page(self, cursor: u16?) -> Page {
   }
 
   sent = web.with_retries(call, retry, () => @try_page(cursor, call))
-  page = sent.require_success(call).parse_json<SentPage>()
+  reply = sent.require_success(call)
+  page = reply.parse_json<SentPage>()
   newest = page.newest else fail BadPage.no_newest
-  Page { newest, records: page.records }
+
+  // A `json.Unknown` would refuse a repeated name, so the other fields are read by themselves.
+  document = fields.parse_any(reply.body)
+  served = document.at("records")
+  var records = List<Entry>()
+  for i, record in page.records {
+    others = Fields.of_record(served.item(i))
+    records.push(Entry { seq: record.seq, event: record.event, fields: others })
+  }
+
+  Page { newest, records }
 }
 
 fn Device.try_page(self, cursor: u16?, call: web.Request) -> web.SendResult {

@@ -427,10 +427,10 @@ test "a page that lacks any one of its fields gives no archive" {
   expect (outcome.archive is none) == was_spoiled
 }
 
-test "only a record's number and event are kept, and half a surrogate pair is replaced" {
+test "a NUL is kept, and half a surrogate pair is replaced" {
   body = `{"newest":1,"records":[{"seq":1,"event":"a\u0000\ud800","level":"warn"}]}`
-  expect read_from((_, _) => response_steps(0, 200, body)).archive?.records
-    == [Record { sequence: 1, event: "a\u{0}\u{fffd}" }]
+  expect read_from((_, _) => response_steps(0, 200, body)).lines()
+    == `{"sequence":1,"event":"a\u0000` + "\u{fffd}" + `","fields":{"level":"warn"}}` + "\n"
 }
 
 // Reads a log of one page.

@@ -11,6 +11,7 @@ spec fn Truth.is_told_by(self, page: Page) -> Bool {
     and page.records.size == @records.size
     and (every i, record in @records {
       page.records[i].event == record.event
+        and page.records[i].fields == record.fields
         and page.records[i].seq == record.sequence.floor_mod(65_536)
         and record.sequence <= @newest
     })

@@ -1,12 +1,12 @@
 // Puts the device's pages together into an archive, and decides when the whole log has been read.
-import json { Json }
 import ./archive { Archive, Conflict, Record }
+import ./fields { Fields }
 import ./sequence
 
 part honest_pages
 
 // A record as the device serves it.
-pub data Entry is Json { seq: u16, event: Text }
+pub data Entry { seq: u16, event: Text, fields: Fields? = none }
 
 // `newest` is the number of the newest record in the whole log, or none if the log is empty.
 pub data Page { newest: u16?, records: List<Entry> }
@@ -71,6 +71,7 @@ spec fn are_near(last: Int, entries: [Entry], newest: Int) -> Bool {
 // Whether `record` is `entry`, counted back from the device's newest record.
 spec fn is_served_as(record: Record, entry: Entry, newest: Int) -> Bool {
   record.event == entry.event
+    and record.fields == entry.fields
     and record.sequence.floor_mod(65_536) == entry.seq
     and newest - 65_536 < record.sequence <= newest
 }
@@ -117,7 +118,7 @@ pub fn start(page: Page) -> Pager? {
   newest = oldest.seq + sequence.distance(oldest.seq, newest_seq)
 
   var archive = Archive.new()
-  archive.add(Record { sequence: oldest.seq, event: oldest.event }) catch _ {
+  archive.add(Record { sequence: oldest.seq, event: oldest.event, fields: oldest.fields }) catch _ {
     panic("an empty archive takes any record")
   }
 
@@ -271,7 +272,11 @@ fn add_entries(edit archive: Archive, entries: [Entry], newest: Int) {
     // Unwrapping picks the wrong lap after a jump of over 32768. The log holds one lap at most, so
     // that shows as a count that can't be in the log.
     if not (newest - sequence.modulus < count <= newest) { fail BadPage.out_of_step(entry.seq) }
-    archive.add(Record { sequence: count, event: entry.event }) catch Conflict(_) {
+    archive.add(Record {
+      sequence: count,
+      event: entry.event,
+      fields: entry.fields,
+    }) catch Conflict(_) {
       fail BadPage.conflict(entry.seq)
     }
   }

@@ -19,6 +19,26 @@ pub fn summary_json(archive: Archive) -> Text {
   json.encode(summarize(archive))
 }
 
+// The whole line of a record that has no other fields.
+data Head is Json { sequence: Int, event: Text }
+
+// Whether `line` reads back as the record's count and event, with any fields as its last member.
+spec fn is_line_for(line: [u8], record: Record) -> Bool {
+  head = Head { sequence: record.sequence, event: record.event }
+  fields = record.fields else return json.spells(line, head)
+  ending = `,"fields":`.bytes + fields.text.bytes + ['}']
+  line.ends_with(ending) and json.spells(line[..line.size - ending.size] + ['}'], head)
+}
+
+fn line_for(record: Record) -> Text {
+  claim is_line_for(result.bytes, record) and not result.has('\n')
+
+  head = json.encode(Head { sequence: record.sequence, event: record.event })
+  fields = record.fields else return head
+  unclosed = head.strip_suffix("\}") else panic("an object ends with a brace")
+  "{unclosed},\"fields\":{fields.text}\}"
+}
+
 // Returns the archive as JSON Lines, with one record on each line.
 pub fn archive_lines(archive: Archive) -> Text {
   // Cut at its newlines, it has each record in turn, and then nothing.
@@ -29,7 +49,7 @@ pub fn archive_lines(archive: Archive) -> Text {
     // There's a line for each record so far, and the last one has its newline.
     invariant has_lines_for(lines.bytes.parts('\n'), archive.records[..at])
 
-    line = json.encode(record)
+    line = line_for(record)
     proof one_more_line(lines.bytes, archive.records[..at], line.bytes, record)
     lines.add("{line}\n")
   }
@@ -40,11 +60,12 @@ pub fn archive_lines(archive: Archive) -> Text {
 spec fn has_lines_for(lines: [[u8]], records: [Record]) -> Bool {
   lines.size == records.size + 1
     and lines[records.size].is_empty()
-    and every i, record in records { json.spells(lines[i], record) }
+    and every i, record in records { is_line_for(lines[i], record) }
 }
 
 proof fn one_more_line(text: [u8], records: [Record], line: [u8], record: Record) {
-  require has_lines_for(text.parts('\n'), records) and json.spells(line, record)
+  require has_lines_for(text.parts('\n'), records) and is_line_for(line, record)
+  require not line.has('\n')
   claim has_lines_for((text + line + ['\n']).parts('\n'), records + [record])
 
   if text.size > 0 {

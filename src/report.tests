@@ -30,6 +30,6 @@ test "an empty archive has no lines, and still has a summary" {
 
 test "any event reads back from its line" (events: List<Text>) {
   records = List.filled_by(events.size, i => Record { sequence: i, event: events[i] })
-  lines = archive_lines(archive_of(records)).lines().map(line => json.decode<Record>(line))
-  expect lines == records
+  lines = archive_lines(archive_of(records)).lines().map(line => json.decode_strict<Head>(line))
+  expect lines.map(head => Record { sequence: head.sequence, event: head.event }) == records
 }

@@ -21,6 +21,17 @@ def event_of(count):
     return f'température "{count}"\r\n--' + "x" * 200
 
 
+def fields_of(count):
+    if count % 3 == 0:
+        return {}
+    return {"time": 1799331738123456789 + count, "probe": {"volts": [3.3, None]}}
+
+
+def line_of(count):
+    fields = fields_of(count)
+    return {"sequence": count, "event": event_of(count), **({"fields": fields} if fields else {})}
+
+
 class Services(http.server.BaseHTTPRequestHandler):
     protocol_version = "HTTP/1.1"
 
@@ -29,7 +40,7 @@ class Services(http.server.BaseHTTPRequestHandler):
         after = self.path.partition("?after=")[2]
         start = 0 if not after else positions[int(after)] + 1
         page = log[max(start - OVERLAP, 0) : start + PAGE_SIZE]
-        records = [{"seq": count % LAP, "event": event_of(count)} for count in page]
+        records = [{"seq": n % LAP, "event": event_of(n), **fields_of(n)} for n in page]
         self.reply(200, {"newest": log[-1] % LAP, "records": records})
 
     def do_POST(self):
@@ -83,7 +94,7 @@ for step in [1, 2]:
     assert list(parts) == ["case", "summary", "archive"] and parts["case"] == b"C-1042"
 
     records = [json.loads(line) for line in parts["archive"].splitlines()]
-    assert records == [{"sequence": count, "event": event_of(count)} for count in log]
+    assert records == [line_of(count) for count in log]
 
     gaps = [{"first": n, "last": n, "size": 1} for n in range(log[0], log[-1]) if n not in log]
     summary = {"records": len(log), "missing": len(gaps), "overwritten": gaps}
