@@ -596,3 +596,24 @@ test "a page with no length is tried again wherever it's cut, even after a repea
 
   expect outcome.lines() == line_with(`"x":{"b":2,"b":1},"x":"é"`) and outcome.requests.size == 3
 }
+
+// Returns how long the device is left after it answers one request with this status and headers.
+// The body is the page that was asked for, so a 200 isn't a failure.
+fn pause_ms_after(status: Int, headers: Str, interval: Interval = 500ms) -> Int {
+  var flash = Flash { oldest: 1, size: 8 }
+  outcome = read_from((position, after) => {
+    page = flash.serve(after)
+    if position > 0 { return response_steps(0, 200, page) }
+    head = "HTTP/1.1 {status} X\r\n{headers}connection: close\r\ncontent-length: {page.size}\r\n"
+    [test_peers.send(0, "{head}\r\n{page}"), Step { action: :close }]
+  }, interval: interval)
+
+  expect outcome.counts() == [1, 2, 3, 4, 5, 6, 7, 8]
+  outcome.pauses_ms()[0]
+}
+
+test "a device whose clock is wrong gets the five seconds that it asks for" {
+  (status, day) = each((429, "Thu, 01 Jan 1970"), (503, "Tue, 01 Jan 2036"))
+  headers = "Date: {day} 00:10:00 GMT\r\nRetry-After: {day} 00:10:05 GMT\r\n"
+  expect 5000 <= pause_ms_after(status, headers) <= 7000
+}
