@@ -2,6 +2,7 @@
 import client
 import fake_net
 import test_peers { Step, response_steps, with_peers }
+import time
 import ./archive { Gap, Record }
 import ./fake_flash { Flash, damaged_page, event_of }
 import ./report
@@ -20,7 +21,7 @@ fn read_from(
 ) -> Outcome {
   var requests = List<Request>()
   run = with_peers(
-    2h,
+    26h,
     [test_peers.Server { port: 80, dials }],
     [],
     (event, received) => {
@@ -616,4 +617,46 @@ test "a device whose clock is wrong gets the five seconds that it asks for" {
   (status, day) = each((429, "Thu, 01 Jan 1970"), (503, "Tue, 01 Jan 2036"))
   headers = "Date: {day} 00:10:00 GMT\r\nRetry-After: {day} 00:10:05 GMT\r\n"
   expect 5000 <= pause_ms_after(status, headers) <= 7000
+}
+
+// HTTP's three ways to write a date.
+type DateStyle = usual | two_digit_year | asctime
+
+fn date_in(style: DateStyle, moment: Moment) -> Text {
+  usual = time.format_http(moment)
+  [_, day, month, year, clock, _] = usual.words().list() else panic("a date has six words")
+  match style {
+    :usual => usual
+    :two_digit_year => "Sunday, {day}-{month}-{year[2..]} {clock} GMT"
+    :asctime => "Sun {month} {day} {clock} {year}"
+  }
+}
+
+type ClockSeconds = Int where -2_000_000_000 <= it <= 4_000_000_000  // from 1906 to 2096
+type WaitSeconds = Int where -10 <= it <= 200_000
+
+test "the device gets the wait that it asks for, up to a day, whatever its clock says" (
+  clock: ClockSeconds,
+  wait: WaitSeconds,
+  date_style: DateStyle,
+  wait_style: DateStyle?,
+) {
+  now = Moment.from_seconds(clock)
+  until = now + Duration.from_seconds(wait)
+  asked = if wait_style is some(style) { date_in(style, until) } else { "{max(wait, 0)}" }
+  headers = "Date: {date_in(date_style, now)}\r\nRetry-After: {asked}\r\n"
+  wait_ms = wait.clamp(0, 86_400) * 1000
+  expect wait_ms <= pause_ms_after(each(200, 429, 500, 502, 503, 504), headers) <= wait_ms + 1100
+}
+
+test "with no readable Date, a date is measured by the technician's clock" {
+  date = each("", "Date: soon\r\n")
+  headers = "{date}Retry-After: {time.format_http(Clock.now() + 60s)}\r\n"
+  expect 59_000 <= pause_ms_after(each(429, 503), headers) <= 61_000
+}
+
+test "the interval follows a wait, and a 429 that names none gets a second" {
+  expect 7000 <= pause_ms_after(429, "Retry-After: 5\r\n", 2s) <= 7100
+  headers = each("", "Retry-After: 0\r\n", "Retry-After: soon\r\n")
+  expect 1000 <= pause_ms_after(429, headers, each(100ms, 500ms)) <= 1100
 }
