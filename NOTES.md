@@ -1,7 +1,10 @@
 # Notes
 
 ## Open questions
-None.
+- **Does the device put `Retry-After` on a reply that's itself broken?** It's assumed not to. The HTTP
+  library gives no headers for a good page whose body breaks off, or for a 500, 502 or 504 whose
+  gzip is damaged. Those are tried again at the usual pace, so rule 5 wouldn't hold for them. The
+  alternative is to fail the run, as a 429 or a 503 with damaged gzip does.
 
 ## Rules that must always hold
 1. A record's full count agrees with its 16-bit number modulo 65536, and lies within 32768 of the
@@ -41,8 +44,9 @@ None.
   502, 503 or 504. A page that has no length and isn't whole JSON counts as a lost connection. A
   page has 10 s and may be up to 16 MiB, and the desk may be silent for a minute.
 - Each run keeps its own pace. It's for the device to slow two technicians, by answering 429.
-- The device's `Retry-After` is obeyed, for up to a day. A desk that asks for minutes of waiting ends
-  the run instead.
+- The device's `Retry-After` is obeyed whatever the status, even with a good page, and the interval
+  follows it. A wait of over 10 s is announced. A 429 gets at least a second.
+- A desk that asks for minutes of waiting ends the run.
 - If the receipt can't be printed, the exit code is 101, though the desk has the upload.
 - The log is held in memory and never saved, so after a failure the next run reads it again, and
   files a new upload.

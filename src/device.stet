@@ -1,18 +1,16 @@
 // Reads the whole log from the device's diagnostics endpoint.
 import json { Json }
-import rate_limit
 import tasks
 import web
 import ./archive { Archive, Record }
 import ./fields { Fields }
+import ./pace { Turns }
 import ./pager { BadPage, Entry, Page }
 
 pub type Device { api: web.Client, interval: Interval }
 
-// Whether the device's pace, and its client's limit, is one request in each `interval`.
-pub spec fn Device.is_paced_at(self, interval: Duration) -> Bool {
-  @interval == interval and @api.max_rate is some(limit) and limit.n == 1 and limit.per == interval
-}
+// Whether the device's pace is one request in each `interval`.
+pub spec fn Device.is_paced_at(self, interval: Duration) -> Bool { @interval == interval }
 
 // The time between two requests. The longest is the rate limiter's own limit, a year.
 pub type Interval = Duration where 0s < it <= 366 * 24h, "must be above 0 and at most a year"
@@ -20,8 +18,7 @@ pub type Interval = Duration where 0s < it <= 366 * 24h, "must be above 0 and at
 pub fn at(url: Url, interval: Interval) -> Device {
   claim if succeeds { result.is_paced_at(interval) }
 
-  max_rate = rate_limit.WindowLimit { n: 1, per: interval }
-  Device { api: web.Client { site: web.site(url), max_rate }, interval }
+  Device { api: web.Client { site: web.site(url) }, interval }
 }
 
 spec fn is_copy_of(record: Record, entry: Entry) -> Bool {
@@ -90,9 +87,17 @@ pub fn Device.read_log(self) -> Archive {
     Device.read_page failed _ or pager.start failed _ or pager.Pager.add_page failed _
   }
 
-  // Every request goes through this device's client, and so waits its turn.
-  claim before web.Client.send(api, _, _) { api.max_rate == @api.max_rate }
+  // Every request waits its turn, and there's one turn in each interval.
+  claim before pace.one_turn_in(interval) { interval == @interval }
+  claim before web.Client.send(_, _, _) { last pace.wait_for_turn returned true }
   claim never uses network except [web.Client.send]
+
+  // Whatever a reply's status, the next request's turn is put off by the wait that it asks for.
+  claim before web.Client.send(_, _, _) {
+    (after web.Client.send returned sent {
+      any pace.hold_off(wait) returned _ { wait >= pace.wait_asked_by(sent) }
+    }) and after pace.hold_off returned _ { pace.wait_for_turn returned true }
+  }
 
   // A whole interval passes between the end of one request and the start of the next. So they reach
   // the device at least that far apart, however long either is on its way.
@@ -100,9 +105,11 @@ pub fn Device.read_log(self) -> Archive {
     after web.Client.send returned _ { rest(@interval) returned true }
   }
 
-  var progress = pager.start(@read_page(none)) else return Archive.new()
-  while not progress.is_done() { progress.add_page(@read_page(progress.cursor())) }
-  progress.archive
+  with Turns = pace.one_turn_in(@interval) {
+    var progress = pager.start(@read_page(none)) else return Archive.new()
+    while not progress.is_done() { progress.add_page(@read_page(progress.cursor())) }
+    progress.archive
+  }
 }
 
 // A page as it's sent. Only a null `newest` means an empty log, so it's told from a missing one.
@@ -134,7 +141,7 @@ fn Device.read_page(self, cursor: u16?) -> Page {
     max_attempts: 5,
     statuses: [429, 500, 502, 503, 504],
     first_delay: 500ms,
-    time_limit: forever,  // By default, a Retry-After of a minute would make it give up.
+    respect_retry_after: false,  // It would go by the technician's clock, so `try_page` does it.
     retry_truncated: true,
   }
 
@@ -158,14 +165,19 @@ fn Device.read_page(self, cursor: u16?) -> Page {
 fn Device.try_page(self, cursor: u16?, call: web.Request) -> web.SendResult {
   claim web.Client.send.calls.size <= 1
 
-  // The client's limit counts from when a request starts, but a slow one reaches the device later.
-  // The first request waits too, in case another run has only just ended.
-  if not rest(@interval) { return :canceled(none) }
+  // Turns count from when a request starts, but a slow one reaches the device later, so it rests
+  // too. So does the first request, in case another run has only just ended.
+  if not (pace.wait_for_turn() and rest(@interval)) { return :canceled(none) }
 
   path: Url = if cursor is some(seq) { "/log?after={seq}" } else { "/log" }
 
   // Without `:once`, a request whose kept connection closes is sent again straight away.
   sent = @api.send(path, web.Request { ..call, effect: :once })
+
+  // A 429 gets at least a second, counting the rest that follows.
+  least = if sent.status() == 429 { max(1s - @interval, 0s) } else { 0s }
+  pace.hold_off(max(pace.wait_asked_by(sent), least))
+
   if sent is :response(reply) and reply.ok() {
     if reply.truncated { return :too_large(reply.status, :body) }
 
