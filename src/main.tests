@@ -182,6 +182,25 @@ test "a bad option or setting exits with 2 before the device is asked" {
   })
 }
 
+test "a desk at a plain http address is blamed on DESK_URL" {
+  with_services(() => {
+    run = page_and_upload(before: "DESK_URL=http://desk.example")
+    expect run.exit_code == 2 and Peers.device_calls.is_empty()
+    expect run.stderr
+      == "flashpager: can't start: DESK_URL has to be https, unless it's on this machine\n"
+  })
+}
+
+test "a device that redirects isn't followed, and the message says so" {
+  status = each(302, 301, 303, 307, 308)
+  with_services(() => {
+    Peers.device_replies.push(FakeResponse { status, headers: [("location", "/log")] })
+    run = page_and_upload()
+    expect run.exit_code == 1 and Peers.device_calls.size == 1 and Peers.uploads.is_empty()
+    expect run.stderr.ends_with(": the device answered {status}, and redirects aren't followed\n")
+  })
+}
+
 test "a device that can't be read exits with 1, and nothing is uploaded" {
   with_services(() => {
     set_peer("device", each(:down, :stall, :drop, :status(404), :status(503)))
