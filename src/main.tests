@@ -348,3 +348,59 @@ test "two technicians can read one busy device at once"
     for _, upload in Peers.uploads { expect_faithful(upload) }
   })
 }
+
+// Expects that a run's last word has no name from the code, such as `max_body` or
+// `Request.timeout`.
+fn expect_plain_words(run: CommandResult) {
+  message = run.stderr.lines().last() else ""
+  for word in message.replace("DESK_URL", "").replace("DESK_TOKEN", "").words() {
+    expect not word.has('_') and not word.trim_suffix(".").has('.')
+  }
+}
+
+test "whatever status the device or the desk gives, the message is in a technician's words" {
+  status = each(each(200..=208), each(300..=308), each(400..=431), each(500..=511))
+  replies = List.filled(5, FakeResponse { status, headers: [("location", "/elsewhere")] })
+  with_services(() => {
+    if each(true, false) { Peers.device_replies = replies } else { Peers.desk_replies = replies }
+    expect_plain_words(page_and_upload())
+  })
+}
+
+test "whatever makes a page unusable, the message is in a technician's words" {
+  reply = match each(0..5) {
+    0 => FakeResponse { body: " ".repeat((16 << 20) + 1) }
+    1 => FakeResponse { headers: [("padding", "x".repeat(300_000))] }
+    2 => FakeResponse { headers: [("content-encoding", each("br", "gzip"))], body: "packed" }
+    3 => FakeResponse { body: "<html>" }
+    else => FakeResponse { status: 0 }
+  }
+
+  with_services(() => {
+    Peers.device_replies = List.filled(5, reply)
+    run = page_and_upload()
+    expect run.exit_code == 1
+    expect_plain_words(run)
+  })
+}
+
+test "a message about the desk's settings blames the one that's wrong, in a technician's words" {
+  (url, is_allowed) = each(
+    ("https://desk.example", true),
+    ("http://LOCALHOST:8080", true),
+    ("http://127.0.0.2", true),
+    ("http://[::1]:8080", true),
+    ("HTTP://desk.example:443", false),
+    ("ws://desk.example", false),
+    ("http://10.0.0.1", false),
+    ("http://[2001:db8::1]", false),
+    ("http://localhost.example", false),
+  )
+  with_services(() => {
+    run = page_and_upload(before: "DESK_URL={url} DESK_TOKEN=")
+    expect run.exit_code == 2
+    expect run.stderr.contains("DESK_TOKEN") == is_allowed
+    expect run.stderr.contains("DESK_URL") == not is_allowed
+    expect_plain_words(run)
+  })
+}
