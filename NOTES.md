@@ -43,6 +43,7 @@
 - A page or an upload is tried up to five times, after a lost connection, a timeout, or a 429, 500,
   502, 503 or 504. A page that has no length and isn't whole JSON counts as a lost connection. A
   page has 10 s and may be up to 16 MiB, and the desk may be silent for a minute.
+- A redirect from the device isn't followed, and fails the run.
 - Each run keeps its own pace. It's for the device to slow two technicians, by answering 429.
 - The device's `Retry-After` is obeyed whatever the status, even with a good page, and the interval
   follows it. A wait of over 10 s is announced. A 429 gets at least a second.

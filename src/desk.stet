@@ -1,5 +1,8 @@
 // Uploads an archive to the support desk.
+import error
 import multipart
+import net
+import settings
 import streams
 import uuid
 import web
@@ -10,8 +13,20 @@ pub type Desk { api: web.Client }
 
 // The token goes only to this URL's host, and no other code can read it.
 pub fn from_env() -> Desk {
+  // The library refuses this too, but it blames the token.
+  if settings.url("DESK_URL") is some(url) and is_unencrypted_and_remote(url) {
+    fail error.other("DESK_URL has to be https, unless it's on this machine")
+  }
+
   api = web.from_env(url: "DESK_URL", bearer: "DESK_TOKEN")
   Desk { api: web.Client { ..api, timeout: 1m } }
+}
+
+fn is_unencrypted_and_remote(url: Url) -> Bool {
+  Url.raw_parts(url.lower_ascii()) is some(parts)
+    and parts.scheme == "http"
+    and parts.host is some(host)
+    and not net.is_loopback(host.trim_prefix("[").trim_suffix("]"))
 }
 
 // Streams the archive and its summary as one form, and fails unless the desk confirms it. Every try

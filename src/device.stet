@@ -116,6 +116,19 @@ pub fn Device.read_log(self) -> Archive {
 data SentPage is Json { newest: u16??, records: List<SentRecord> }
 data SentRecord is Json { seq: u16, event: Text }
 
+// The library's own messages for these name its options, which a technician can't set.
+pub type BadReply = redirect(status: u16) | too_large | encoded
+
+BadReply is Shown {
+  fn text(self) -> LogLine {
+    match self {
+      :redirect(status) => "the device answered {status}, and redirects aren't followed"
+      :too_large => "the device's reply is too large"
+      :encoded => "a page is in an encoding other than gzip"
+    }
+  }
+}
+
 fn Device.read_page(self, cursor: u16?) -> Page {
   claim if succeeds {
     last web.Response.parse_json<SentPage> returned page
@@ -146,8 +159,17 @@ fn Device.read_page(self, cursor: u16?) -> Page {
   }
 
   sent = web.with_retries(call, retry, () => @try_page(cursor, call))
+  if sent.status() is some(status) and status is 301..=303 | 307 | 308 {
+    fail BadReply.redirect(status)
+  }
+
+  if sent is :too_large(200..=299, _) { fail BadReply.too_large }
   reply = sent.require_success(call)
-  page = reply.parse_json<SentPage>()
+  page = reply.parse_json<SentPage>() catch e {
+    if (reply.header("content-encoding") else "identity") != "identity" { fail BadReply.encoded }
+    fail e
+  }
+
   newest = page.newest else fail BadPage.no_newest
 
   // A `json.Unknown` would refuse a repeated name, so the other fields are read by themselves.
