@@ -130,15 +130,7 @@ BadReply is Shown {
 }
 
 fn Device.read_page(self, cursor: u16?) -> Page {
-  claim if succeeds {
-    last web.Response.parse_json<SentPage> returned page
-      and page.newest == some(result.newest)
-      and page.records.size == result.records.size
-      and every i, entry in result.records {
-        entry.seq == page.records[i].seq and entry.event == page.records[i].event
-      }
-  }
-
+  claim if succeeds { last page_in returned page and page == result }
   claim web.with_retries.calls.size <= 1
 
   call = web.Request {
@@ -164,7 +156,19 @@ fn Device.read_page(self, cursor: u16?) -> Page {
   }
 
   if sent is :too_large(200..=299, _) { fail BadReply.too_large }
-  reply = sent.require_success(call)
+  page_in(sent.require_success(call))
+}
+
+fn page_in(reply: web.Response) -> Page {
+  claim if succeeds {
+    last web.Response.parse_json<SentPage> returned page
+      and page.newest == some(result.newest)
+      and page.records.size == result.records.size
+      and every i, entry in result.records {
+        entry.seq == page.records[i].seq and entry.event == page.records[i].event
+      }
+  }
+
   page = reply.parse_json<SentPage>() catch e {
     if (reply.header("content-encoding") else "identity") != "identity" { fail BadReply.encoded }
     fail e

@@ -28,6 +28,8 @@ pub fn wait_asked_by(sent: web.SendResult) -> Duration {
 
 // Gives no turn until `wait` has passed.
 pub fn hold_off(wait: Duration) {
+  claim Turns.pause(wait) called
+
   if wait > 10s {
     Log.line("flashpager: the device has asked for a wait of {wait}")
   }
@@ -37,6 +39,8 @@ pub fn hold_off(wait: Duration) {
 
 // Returns whether the turn came.
 pub fn wait_for_turn() -> Bool {
+  claim if result { rate_limit.wait_for_turn returned _ }
+
   rate_limit.wait_for_turn(Turns) catch _ { return false }
   true
 }
