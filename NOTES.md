@@ -1,10 +1,10 @@
 # Notes
 
 ## Open questions
-- **Does the device put `Retry-After` on a reply that's itself broken?** It's assumed not to. The HTTP
-  library gives no headers for a good page whose body breaks off, or for a 500, 502 or 504 whose
-  gzip is damaged. Those are tried again at the usual pace, so rule 5 wouldn't hold for them. The
-  alternative is to fail the run, as a 429 or a 503 with damaged gzip does.
+- **Does the device put `Retry-After` on a reply that's itself broken?** It's assumed not to. The
+  HTTP library gives no headers for a 200 that stops short of its length, or for a 200, 500, 502 or
+  504 whose gzip is damaged. Those are tried again at the usual pace, so rule 5 wouldn't hold for
+  them. The alternative is to fail the run, as a 429 or a 503 with damaged gzip does.
 
 ## Rules that must always hold
 1. A record's full count agrees with its 16-bit number modulo 65536, and lies within 32768 of the
@@ -33,7 +33,8 @@
 - A repeat of a record fails the run if its event or its fields differ. Spacing, order and escapes
   aren't differences. Numbers are archived and compared as they're written, so 1 and 1.0 differ.
 - Fields are sorted by name. If a name comes twice, as when two damaged ones are mended alike, both
-  are kept, in the device's order. A second `seq` or `event` fails the run.
+  are kept, in the device's order, which a repeat has to keep. A second `seq` or `event` fails the
+  run.
 - A part of a page that's nested over 10,000 levels deep is passed on unsorted, with its escapes as
   they came.
 - An empty log is uploaded as an empty archive. If it gets its first record during the request, so
