@@ -1,30 +1,38 @@
 # Notes
 
 ## Open questions
-- **Does the device put `Retry-After` on a reply that's itself broken?** It's assumed not to. The
-  HTTP library gives no headers for a 200 that stops short of its length, or for a 200, 500, 502 or
-  504 whose gzip is damaged. Those are tried again at the usual pace, so rule 5 wouldn't hold for
-  them. The alternative is to fail the run, as a 429 or a 503 with damaged gzip does.
+None.
 
 ## Rules that must always hold
 1. A record's full count agrees with its 16-bit number modulo 65536, and lies within 32768 of the
    last full count, above or below.
 2. Sequence numbers in the archive strictly increase, and no record appears twice.
 3. Every record that the device served is in the archive with all its fields, and nothing else is.
-   The only change is that damaged text becomes U+FFFD.
+   The only change is that damaged text becomes U+FFFD. A page that a resumed read gets before it
+   has found FILE's last record doesn't count, since its records can't be placed.
 4. Every gap between adjacent archived records is reported as an overwritten range, whose size is
    exactly the number of missing sequence numbers. No archived record is reported as overwritten.
 5. The device is never asked faster than it allows, nor again before the wait that it asked for is
    over, up to a day. If it sends its `Date`, that holds whatever its clock says.
 6. The desk never gets part of a log as if it were the whole, and the technician is told that an
    upload worked only if the desk said so.
+7. However a run is stopped, even in the middle of a write, FILE keeps every page accepted before
+   that run's last request, and can be resumed.
+8. What's uploaded from FILE is exactly what its reads accepted, with true counts and gaps, however
+   many runs it took.
+9. An unfinished read only reaches the desk marked as partial.
+10. An unchanged FILE always goes to the same case with the same key and parts. Another case,
+    summary or archive has another key.
+11. FILE never holds the token. An upload never changes it, and nor does a run that refuses it, or
+    that can't find its last record in the log.
 
 ## Other rules
 - A number that's exactly 32768 from the last full count is taken to be ahead of it.
 - Paging stops with the first page that reaches or passes the record that was newest at the first
   request, though a log that seems short always gets its checks first. Events written after that
   page are left for the next run.
-- Full counts start afresh in each run, so two archives only agree modulo 65536.
+- Full counts start afresh in each run that doesn't go on from a FILE's records, so two archives
+  only agree modulo 65536.
 - Records that were overwritten before the first page aren't a gap, since nothing comes before them.
 - If the next record is over 32768 ahead of the last one read, the run fails rather than guess.
 - The run also fails if a newer record has taken the cursor's number by the time of a request, or
@@ -50,5 +58,17 @@
   follows it. A wait of over 10 s is announced. A 429 gets at least a second.
 - A desk that asks for minutes of waiting ends the run.
 - If the receipt can't be printed, the exit code is 101, though the desk has the upload.
-- The log is held in memory and never saved, so after a failure the next run reads it again, and
-  files a new upload.
+- The log is held in memory. Without `--file` it's never saved, so after a failure the next run
+  reads it again, and files a new upload.
+- A FILE's key comes from the case, the summary and the archive alone. So two files that hold the
+  same are filed once in a case.
+- A read that adds no records leaves a finished FILE as it was, even if it fails.
+- A FILE with no records is read into from the log's oldest record, whichever device it came from.
+- An empty file, or one that's cut short before its first page, is an unfinished FILE with no
+  records, since a run that's stopped as it creates FILE leaves one.
+- Damage in FILE's last page counts as a cut, since a power cut can leave either. The next read that
+  has something to save replaces that page.
+- If a resumed read's page repeats any of FILE's records with another event or other fields, the run
+  fails, as for any repeat.
+- An upload doesn't keep a read out of FILE. It sends what FILE held when it began.
+- `--interval` is ignored without `--device`.
