@@ -45,10 +45,20 @@ spec fn Truth.can_follow(self, pager: Pager) -> Bool {
   @joins(pager.archive.records)
     and pager.newest <= @newest < pager.newest + 65_536
     and match pager.check {
-      :ask_for_oldest => true
+      :ask_for_oldest | :ask_again(_) => true
       :ask_before(oldest) => @records[0].sequence >= oldest
       :passed => @records[@records.size - 1].sequence > last_count(pager.archive)
     }
+}
+
+// Whether the page has the last of the `saved` records, and its newest is no older than the one
+// that the run's first page named.
+spec fn Truth.can_resume(self, saved: [Record], first_newest: u16?) -> Bool {
+  @joins(saved)
+    and saved.last() is some(last)
+    and @records.has(last)
+    and first_newest is some(seq)
+    and counted_on(last.sequence, seq) <= @newest
 }
 
 // Whether the device has written less than a lap since the pager's `newest`, and the page doesn't
@@ -66,6 +76,24 @@ spec fn Truth.can_show_a_hidden_lap(self, pager: Pager) -> Bool {
   }
 }
 
+// Whether the page has a record within a lap of the archive's end, whose number hasn't been used
+// again, and which isn't just like an earlier one. The pager's `newest` may be any number of laps
+// too low.
+spec fn Truth.can_show_a_resumed_lap(self, pager: Pager) -> Bool {
+  pager.newest <= @newest and any record in @records {
+    @newest - 65_536 < record.sequence <= last_count(pager.archive) + 65_536
+      and every held in pager.archive.records { not is_twin_of(held, record) }
+  }
+}
+
+// Whether `earlier` is whole laps before `record`, with the same event and fields.
+spec fn is_twin_of(earlier: Record, record: Record) -> Bool {
+  earlier.sequence < record.sequence
+    and (record.sequence - earlier.sequence) % 65_536 == 0
+    and earlier.event == record.event
+    and earlier.fields == record.fields
+}
+
 // Whether the page starts where a pager that's unsure of its goal asked it to, in a log that holds
 // a lap at most, and has moved by less than one. The pager's `newest` may be any number of laps too
 // low, and `newest_before` is what it should have been.
@@ -78,7 +106,7 @@ spec fn Truth.answers_a_check(self, pager: Pager) -> Bool {
     newest_before - 65_536 < first.sequence < pager.archive.records[0].sequence + 65_536
   }
 
-  not pager.is_goal_sure()
+  pager.check is :ask_for_oldest | :ask_before(_)
     and pager.goal <= pager.newest < pager.goal + 65_535
     and pager.newest <= newest_before
     and starts_as_asked

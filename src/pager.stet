@@ -3,7 +3,7 @@ import ./archive { Archive, Conflict, Record }
 import ./fields { Fields }
 import ./sequence
 
-part honest_pages
+part honest_pages, resuming
 
 // A record as the device serves it.
 pub data Entry { seq: u16, event: Text, fields: Fields? = none }
@@ -12,7 +12,12 @@ pub data Entry { seq: u16, event: Text, fields: Fields? = none }
 pub data Page { newest: u16?, records: List<Entry> }
 
 // The reasons that a page can't be trusted.
-pub type BadPage = no_newest | nothing_new | out_of_step(seq: u16) | conflict(seq: u16)
+pub type BadPage =
+  | no_newest
+  | nothing_new
+  | out_of_step(seq: u16)
+  | conflict(seq: u16)
+  | last_record_gone
 
 BadPage is Shown {
   fn text(self) -> LogLine {
@@ -22,6 +27,8 @@ BadPage is Shown {
       :out_of_step(seq) =>
         "record {seq} can't be placed: the log was reset, or moved too far for 16 bits to follow"
       :conflict(seq) => "record {seq} contradicts the records before it"
+      :last_record_gone =>
+        "the log no longer has the last record that was saved, so read into a new file"
     }
   }
 }
@@ -32,7 +39,10 @@ BadPage is Shown {
 //   does a short one that has been overwritten since.
 // - To tell those apart, it asks for what follows a number from before that `oldest` record. A
 //   short log starts at its oldest again, but a whole lap has that number, and so seems to go back.
-type Check = ask_for_oldest | ask_before(oldest: Int) | passed
+//
+// A resumed read's first page can hide a lap too, but there the oldest records may be far behind.
+// So it asks for that page again. If the log hid a lap, other records now have those numbers.
+type Check = ask_for_oldest | ask_before(oldest: Int) | ask_again(cursor: u16) | passed
 
 // `newest` is the count of the device's newest record as of the latest page, and `goal` is what
 // that was at the first page. Paging stops at `goal`, or it could chase a busy device forever.
@@ -89,7 +99,7 @@ pub fn start(page: Page) -> Pager? {
       and pager.newest == counted_on(oldest.seq, seq)
       and pager.goal == pager.newest
       and pager.is_goal_sure() == (pager.goal - oldest.seq >= 32_768)
-      and pager.check is not :ask_before(_)
+      and pager.check is :ask_for_oldest | :passed
       and are_near(oldest.seq, page.records, pager.newest)
   }
 
@@ -192,6 +202,13 @@ pub fn Pager.add_page(edit self, page: Page) {
     }
   }
 
+  // Nor is one that was resumed, unless the record that would show it is just like an earlier one.
+  claim every truth: Truth {
+    if succeeds and truth.is_told_by(page) and truth.can_show_a_resumed_lap(old self) {
+      @newest == truth.newest
+    }
+  }
+
   newest_seq = page.newest else fail BadPage.no_newest
   @newest += sequence.distance(sequence.wrap(@newest), newest_seq)
 
@@ -210,6 +227,7 @@ pub fn Pager.add_page(edit self, page: Page) {
       if first_count < oldest { fail BadPage.out_of_step(first.seq) }
       @check = :passed
     }
+    :ask_again(_) => @check = :passed
     :passed => if @archive.records.size == size_before { fail BadPage.nothing_new }
   }
 
@@ -225,10 +243,13 @@ pub fn Pager.cursor(self) -> u16? {
     seq == (oldest - 2).floor_mod(65_536)
   }
 
+  claim if @check is :ask_again(cursor) { result == cursor }
+
   match @check {
     :ask_for_oldest => none
     // The record that follows has to be from before the oldest too.
     :ask_before(oldest) => sequence.wrap(oldest - 2)
+    :ask_again(cursor) => cursor
     :passed => sequence.wrap(last_count(@archive))
   }
 }

@@ -119,3 +119,74 @@ test "a page that contradicts itself or an earlier one is refused" {
   expect pager.add_page(rewritten) fails :conflict(2)
   expect pager.add_page(Page { newest: none, records: [] }) fails :no_newest
 }
+
+fn saved_of(counts: [Int]) -> Archive {
+  var saved = Archive.new()
+  for count in counts {
+    saved.add(Record { sequence: count, event: "event {count}" })
+  }
+
+  saved
+}
+
+fn resumed(saved: [Int], page: Page) -> Pager { resume(saved_of(saved), page, page.newest) }
+
+test "a read begins with the page that follows the record before the last that was saved" {
+  expect first_cursor(saved_of(each([], [7]))) is none
+  expect first_cursor(saved_of([65_535, 65_536, 65_537])) == 0
+  expect first_cursor(saved_of([1, 2, 50])) == 2
+}
+
+test "a resumed read carries the counts on, and asks for its first page again" {
+  page = page_of([65_537, 65_538], newest: 65_539)
+  var pager = resumed([65_535, 65_536, 65_537], page)
+  expect pager.goal == 65_539 and pager.cursor() == 0
+
+  pager.add_page(page)
+  expect not pager.is_done() and pager.cursor() == 2
+
+  pager.add_page(page_of([65_539], newest: 65_600))
+  expect pager.is_done() and pager.counts() == [65_535, 65_536, 65_537, 65_538, 65_539]
+}
+
+test "a resumed read with over half a lap to go needs no check" {
+  expect resumed([1, 2], page_of([2, 3], newest: 2 + 32_767)).cursor() == 1
+  expect resumed([1, 2], page_of([2, 3], newest: 2 + 32_768)).cursor() == 3
+}
+
+test "a log that lacks the last record, or has another under its number, isn't resumed" {
+  fields = Fields.of_record(fields.parse_any(`{"x":1}`).root())
+  page = each(
+    page_of([3, 4], newest: 4),
+    page_of([65_538, 65_539], newest: 65_539),
+    Page { newest: 2, records: [Entry { seq: 2, event: "event 2", fields }] },
+    Page { newest: 3, records: [Entry { seq: 3, event: "event 2" }] },
+    Page { newest: none, records: [] },
+  )
+  expect resumed([1, 2], page) fails :last_record_gone
+}
+
+test "a resumed log that only seemed to have little that's new is refused" {
+  var pager = resumed([1, 2], page_of([2, 3], newest: 3 + 65_536))
+  expect pager.add_page(page_of([65_538, 65_539], newest: 3 + 65_536)) fails :conflict(2)
+  expect not pager.is_done()
+}
+
+test "a resumed log that's overwritten after its first page gets a gap" {
+  var pager = resumed([1, 2], page_of([2, 3], newest: 5))
+  pager.add_page(page_of([8, 9], newest: 11))
+  expect pager.is_done() and pager.counts() == [1, 2, 3, 8, 9]
+}
+
+test "a page is astray if it lacks the last record, and the cursor's number has been used again" {
+  expect is_astray(saved_of([1, 2]), page_of([], newest: 65_537))
+  expect is_astray(saved_of([1, 9]), page_of([65_538], newest: 65_540))
+  expect not is_astray(saved_of([1, 2]), page_of([2, 3], newest: 65_537))
+  expect not is_astray(saved_of([1, 2]), page_of([3, 4], newest: 65_536))
+  expect not is_astray(saved_of([2]), page_of([], newest: 65_537))
+}
+
+test "after a page that was astray, the goal is still that page's newest" {
+  pager = resume(saved_of([1, 9]), page_of([9, 10], newest: 65_542), u16(4))
+  expect pager.goal == 65_540 and pager.cursor() == 10
+}
