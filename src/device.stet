@@ -5,7 +5,7 @@ import web
 import ./archive { Archive, Record }
 import ./fields { Fields }
 import ./pace { Turns }
-import ./pager { BadPage, Entry, Page }
+import ./pager { BadPage, Entry, Page, Pager }
 
 pub type Device { api: web.Client, interval: Interval }
 
@@ -27,19 +27,20 @@ spec fn is_copy_of(record: Record, entry: Entry) -> Bool {
     and record.sequence.floor_mod(65_536) == entry.seq
 }
 
-spec fn holds_every_page(records: [Record]) -> Bool {
+spec fn holds_every_page(records: [Record], saved: Archive) -> Bool {
   every Device.read_page(_, _) returned page {
-    every entry in page.records {
+    pager.is_astray(saved, page) or every entry in page.records {
       any record in records { is_copy_of(record, entry) }
     }
   }
 }
 
-spec fn holds_nothing_else(records: [Record]) -> Bool {
+spec fn holds_nothing_else(records: [Record], saved: Archive) -> Bool {
   every record in records {
-    any Device.read_page(_, _) returned page {
-      any entry in page.records { is_copy_of(record, entry) }
-    }
+    saved.records.has(record)
+      or any Device.read_page(_, _) returned page {
+        any entry in page.records { is_copy_of(record, entry) }
+      }
   }
 }
 
@@ -52,31 +53,57 @@ spec fn spans_log(records: [Record], first_page: Page) -> Bool {
     and records[records.size - 1].sequence >= pager.counted_on(oldest.seq, newest)
 }
 
-// Returns the log from its oldest record to at least the one that was newest at the first request.
-pub fn Device.read_log(self) -> Archive {
-  // The archive holds all that was served and nothing else, and no failure is passed over.
+// Returns the log up to at least the record that was newest at the first request. It goes on from
+// the records that are `saved`, or starts at the oldest if there are none. After each page, `save`
+// gets the archive so far, and whether the read has reached its end.
+pub fn Device.read_log<E>(self, saved: Archive, save: fn(Archive, Bool) fails E) -> Archive {
+  proved require pager.has_no_long_jump(saved.records)
+
+  // The archive holds all that was saved or served and nothing else, and no failure is passed over.
   claim if succeeds {
-    holds_every_page(result.records) and holds_nothing_else(result.records)
+    result.records.starts_with(saved.records)
+      and holds_every_page(result.records, saved)
+      and holds_nothing_else(result.records, saved)
   }
 
   claim if succeeds { pager.has_no_long_jump(result.records) }
   claim if succeeds {
-    Device.read_page never failed and pager.Pager.add_page never failed
+    Device.read_page never failed and pager.Pager.add_page never failed and hand_over never failed
   }
 
-  // The first request asks for the oldest records, and the read goes on to that page's newest.
-  claim before Device.read_page(_, cursor) { cursor is none or Device.read_page returned _ }
+  // With nothing saved, the first request asks for the oldest records, and the read goes on to that
+  // page's newest.
+  claim before Device.read_page(_, cursor) {
+    Device.read_page returned _ or cursor == pager.first_cursor(saved)
+  }
+
   claim before pager.start(page) {
     Device.read_page.calls.size == 1 and last Device.read_page returned page
   }
 
-  claim if succeeds {
+  claim if succeeds and saved.records.is_empty() {
     any pager.start(page) returned _ { spans_log(result.records, page) }
+  }
+
+  // Otherwise it goes on to the first page's newest too, and only once the last record is found.
+  claim before pager.resume(from, page, first_newest) {
+    from == saved
+      and last Device.read_page returned page
+      and any Device.read_page(_, cursor) returned first {
+        cursor == pager.first_cursor(saved) and first.newest == first_newest
+      }
+  }
+
+  claim if succeeds and saved.records.last() is some(last) {
+    any pager.resume(_, _, first_newest) returned _ {
+      first_newest is some(seq)
+        and result.records[result.records.size - 1].sequence >= pager.counted_on(last.sequence, seq)
+    }
   }
 
   // Each later request is the one that the pager asked for, and only the pager ends the read.
   claim before Device.read_page(_, cursor) {
-    not pager.start called or last pager.Pager.cursor returned cursor
+    not (pager.start called or pager.resume called) or last pager.Pager.cursor returned cursor
   }
 
   claim if succeeds {
@@ -84,7 +111,31 @@ pub fn Device.read_log(self) -> Archive {
   }
 
   claim if fails {
-    Device.read_page failed _ or pager.start failed _ or pager.Pager.add_page failed _
+    Device.read_page failed _
+      or pager.start failed _
+      or pager.resume failed _
+      or pager.Pager.add_page failed _
+      or hand_over failed _
+  }
+
+  // Each accepted page is saved before the next request, and a refused one never is.
+  claim before Device.read_page(_, _) {
+    (after pager.start returned _ { hand_over returned _ })
+      and (after pager.resume returned _ { hand_over returned _ })
+      and after pager.Pager.add_page returned _ { hand_over returned _ }
+  }
+
+  claim before hand_over(_, _, _) {
+    (pager.start returned _ or pager.resume returned _) and pager.Pager.add_page never failed
+  }
+
+  // A read is only saved as finished at its end, and what's saved then is what's returned.
+  claim before hand_over(archive, is_finished, _) {
+    not is_finished or archive.records.is_empty() or last pager.Pager.is_done returned true
+  }
+
+  claim if succeeds {
+    any hand_over(archive, is_finished, _) returned _ { is_finished and archive == result }
   }
 
   // Every request waits its turn, and there's one turn in each interval.
@@ -106,10 +157,31 @@ pub fn Device.read_log(self) -> Archive {
   }
 
   with Turns = pace.one_turn_in(@interval) {
-    var progress = pager.start(@read_page(none)) else return Archive.new()
-    while not progress.is_done() { progress.add_page(@read_page(progress.cursor())) }
-    progress.archive
+    var progress = @begin(saved) else {
+      hand_over(saved, true, save)
+      return copy saved
+    }
+
+    loop {
+      is_finished = progress.is_done()
+      hand_over(progress.archive, is_finished, save)
+      if is_finished { return progress.archive }
+      progress.add_page(@read_page(progress.cursor()))
+    }
   }
+}
+
+// Returns none if nothing is saved, and the log is empty.
+inline fn Device.begin(self, saved: Archive) -> Pager? {
+  first = @read_page(pager.first_cursor(saved))
+  if saved.records.is_empty() { return pager.start(first) }
+  if pager.is_astray(saved, first) { return pager.resume(saved, @read_page(none), first.newest) }
+  pager.resume(saved, first, first.newest)
+}
+
+// A claim can't name `save` itself.
+fn hand_over<E>(archive: Archive, is_finished: Bool, save: fn(Archive, Bool) fails E) {
+  save(archive, is_finished)
 }
 
 // A page as it's sent. Only a null `newest` means an empty log, so it's told from a missing one.

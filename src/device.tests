@@ -10,7 +10,10 @@ import ./report
 with fake_net, Http = client.new_pool(quiet: true)
 
 data Request { at_ms: Int, path: Text }
-data Outcome { archive: Archive?, requests: List<Request> }
+
+// What the read asked to have saved after a page.
+data Save { records: Int, is_finished: Bool }
+data Outcome { archive: Archive?, requests: List<Request>, saves: List<Save> }
 
 // Reads the log of a device that allows a request in each `interval`. `answer` gets each request's
 // position and its cursor. `dials` says how each attempt to connect goes, and its last one repeats.
@@ -18,6 +21,7 @@ fn read_from(
   answer: fn(Int, Int?) -> List<Step>,
   dials: [fake_net.ConnectOutcome] = [],
   interval: Interval = 500ms,
+  saved: Archive = Archive.new(),
 ) -> Outcome {
   var requests = List<Request>()
   run = with_peers(
@@ -30,18 +34,26 @@ fn read_from(
       requests.push(Request { at_ms: event.at_ms, path })
       answer(requests.size - 1, path.strip_prefix("/log?after=")?.to_int())
     },
-    () => archive_or_none(interval),
+    () => archive_and_saves(interval, saved),
   )
 
-  Outcome { archive: run.result else panic("paging ends"), requests }
+  (archive, saves) = run.result else panic("paging ends")
+  Outcome { archive, requests, saves }
 }
 
-fn archive_or_none(interval: Interval) -> Archive? {
-  at("http://device:80", interval).read_log() catch _ { none }
+fn archive_and_saves(interval: Interval, saved: Archive) -> (Archive?, List<Save>) {
+  var saves = List<Save>()
+  whole: Archive? = at("http://device:80", interval).read_log(saved, (archive, is_finished) => {
+    saves.push(Save { records: archive.records.size, is_finished })
+  }) catch _ {
+    none
+  }
+
+  (whole, saves)
 }
 
-fn read_flash(edit flash: Flash) -> Outcome {
-  read_from((_, after) => response_steps(20, 200, flash.serve(after)))
+fn read_flash(edit flash: Flash, saved: Archive = Archive.new()) -> Outcome {
+  read_from((_, after) => response_steps(20, 200, flash.serve(after)), saved: saved)
 }
 
 fn Outcome.counts(self) -> List<Int>? {
@@ -659,4 +671,92 @@ test "the interval follows a wait, and a 429 that names none gets a second" {
   expect 7000 <= pause_ms_after(429, "Retry-After: 5\r\n", 2s) <= 7100
   headers = each("", "Retry-After: 0\r\n", "Retry-After: soon\r\n")
   expect 1000 <= pause_ms_after(429, headers, each(100ms, 500ms)) <= 1100
+}
+
+fn counts_in(from: Int, to: Int) -> List<Int> { List.filled_by(to - from, i => from + i) }
+
+fn saved_of(counts: [Int]) -> Archive {
+  var saved = Archive.new()
+  for count in counts {
+    saved.add(Record { sequence: count, event: event_of(count) })
+  }
+
+  saved
+}
+
+fn Outcome.paths(self) -> List<Text> { @requests.map(request => request.path) }
+
+test "each accepted page is handed over, and only the last as finished" {
+  var flash = Flash { oldest: 1, size: 8 }
+  expect read_flash(edit flash).saves.map(save => (save.records, save.is_finished))
+    == [(4, false), (4, false), (8, true)]
+
+  flash = Flash { oldest: 1, size: 0 }
+  expect read_flash(edit flash).saves == [Save { records: 0, is_finished: true }]
+}
+
+test "a resumed read doesn't page through the saved records" {
+  var flash = Flash { oldest: 65_500, size: 42 }
+  outcome = read_flash(edit flash, saved_of(counts_in(65_500, 65_537)))
+  expect outcome.paths() == ["/log?after=65535", "/log?after=65535", "/log?after=3"]
+  expect outcome.counts() == counts_in(65_500, 65_542)
+}
+
+test "a last record that's the oldest of a whole lap is found, though its cursor is taken" {
+  before_last = each(9, 1)
+  var flash = Flash { oldest: 10, size: 65_536, page_size: 8192, overlap: each(0, 2) }
+  outcome = read_flash(edit flash, saved_of([before_last, 10]))
+  expect outcome.paths()[..2] == ["/log?after={before_last}", "/log"]
+  expect outcome.counts() == [before_last] + counts_in(10, 65_546)
+}
+
+test "a resumed read whose first page hides a lap is never saved as finished" (
+  page_size: Small,
+  burst: Small,
+  bursts: List<Burst>,
+  bursts_in_page: List<Burst>,
+) {
+  size = each(65_535, 40_000)
+  var flash = Flash {
+    oldest: 10,
+    size,
+    page_size,
+    writes: bursts.map(record_count),
+    writes_in_page: [65_535 - size + page_size + burst] + bursts_in_page.map(record_count),
+  }
+
+  outcome = read_flash(edit flash, saved_of(each([10], [9, 10])))
+  expect outcome.archive is none and outcome.saves.all(save => not save.is_finished)
+}
+
+test "a read is resumed truly if the log has its last record, and otherwise saves nothing" (
+  saved_size: Small,
+  room: List<Burst>,
+  written: List<Burst>,
+  page_size: Small,
+  overlap: Small,
+  bursts: List<Burst>,
+) {
+  saved = counts_in(65_530, 65_530 + saved_size)
+  last = saved[saved.size - 1]
+  var flash = Flash {
+    oldest: 65_530,
+    size: saved_size + 2,
+    room: min(room.sum(record_count), 65_534 - saved_size),
+    page_size: page_size * if written.any(burst => burst is :flood(_)) { 1000 } else { 1 },
+    overlap: overlap - 1,
+    writes: bursts.map(record_count),
+  }
+
+  flash.write(written.sum(record_count))
+  (was_there, newest) = (flash.oldest <= last, flash.newest())
+  outcome = read_flash(edit flash, saved_of(saved))
+  if not was_there {
+    expect outcome.archive is none and outcome.saves.is_empty()
+  } else if flash.has_outrun_reader {
+    expect outcome.archive is none
+  } else {
+    counts = Set.of(saved + flash.served).keys().sorted()
+    expect outcome.archive == saved_of(counts) and counts[counts.size - 1] >= newest
+  }
 }

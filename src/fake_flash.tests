@@ -16,9 +16,9 @@ pub data Flash {
 
 pub fn event_of(count: Int) -> Text { "event {count}" }
 
-fn Flash.newest(self) -> Int { @oldest + @size - 1 }
+pub fn Flash.newest(self) -> Int { @oldest + @size - 1 }
 
-fn Flash.write(edit self, count: Int) {
+pub fn Flash.write(edit self, count: Int) {
   added = min(count, @room)
   @room -= added
   @size += added

@@ -6,6 +6,7 @@ import cli
 import error
 import io
 import settings
+import ./archive { Archive }
 import ./desk
 import ./device
 import ./report
@@ -64,7 +65,10 @@ fn run(options: Options) {
     fail Failure { trouble: :bad_setting, cause: "{e}" }
   }
 
-  archive = source.read_log() catch e { fail Failure { trouble: :unread, cause: "{e}" } }
+  archive = source.read_log(Archive.new(), (_, _) => {}) catch e {
+    fail Failure { trouble: :unread, cause: "{e}" }
+  }
+
   support.upload(options.case_id, archive) catch e {
     fail Failure { trouble: if e.had_no_effect() { :refused } else { :unconfirmed }, cause: "{e}" }
   }
