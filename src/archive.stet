@@ -11,6 +11,9 @@ pub type Archive { pub readonly records: List<Record> = [] }
     every earlier in 0..later { @records[earlier].sequence < @records[later].sequence }
   }
 
+// An archive, and whether the read that last added to it reached its end.
+pub data Reading { archive: Archive, is_finished: Bool }
+
 // A record that belongs before the archive's end, but isn't the one that's there.
 pub data Conflict { sequence: Int }
 

@@ -1,9 +1,12 @@
 // What a record has besides its number and its event, which is passed on to the desk unread.
-import json
+import json { Json }
 
 // A JSON object on one line. It's sorted by name and has no spacing, so `==` ignores both, and its
 // numbers are as the device wrote them.
 pub type Fields { pub readonly text: Text } where not text.has('\n')
+
+// It's saved as a string, so that it reads back exactly.
+pub Fields is Json
 
 // Parses any valid JSON. That may repeat a name, as when two damaged ones are mended alike.
 pub fn parse_any(source: [u8]) -> json.Doc {

@@ -1,0 +1,174 @@
+// Keeps a read in a file: a signature, and then a frame of JSON for each page that added to it.
+import io
+import json { Json }
+import ./archive { Archive, Reading, Record }
+import ./frames
+import ./pager
+import ./sequence
+
+const signature: [u8] = concat([[0x89], "flashpager read 1\n"])
+
+// The records that a page added, and whether a read reached its end with it. They're saved as one,
+// so that no stop can come between them.
+data SavedPage { records: List<Record>, is_finished: Bool }
+SavedPage is Json { is_saved = true }
+
+pub table Problem | message: LogLine {
+  foreign         | "it isn't a read that flashpager saved"
+  damaged         | "it's damaged"
+  in_use          | "another run is reading into it"
+}
+
+pub data BadFile { name: Text, problem: Problem }
+
+BadFile is Shown {
+  fn text(self) -> LogLine { "{@name}: {@problem.message}" }
+}
+
+// Returns what the file holds, to upload it. Its lock is let go at once, so that a slow desk
+// doesn't keep a read out.
+pub fn load(path: Path) -> Reading {
+  claim never uses files except [files.read, io.File.lock]
+
+  bytes = pages_in(open_unless_in_use(path))
+    else return Reading { archive: Archive.new(), is_finished: false }
+  (reading, _) = parse(bytes) catch _ { fail BadFile { name: path.display(), problem: :damaged } }
+  reading
+}
+
+fn open_unless_in_use(path: Path) -> io.File {
+  file = io.open(path)
+  if file.stat().kind is not :file { fail BadFile { name: file.name, problem: :foreign } }
+  file.lock(wait: 0s, shared: true) catch io.Error { reason: :busy, .. } {
+    fail BadFile { name: file.name, problem: :in_use }
+  }
+
+  file
+}
+
+// Returns the bytes after the signature, or none if a run was stopped before it had saved that.
+fn pages_in(file: io.File) -> List<u8>? {
+  size = file.size()
+  head = file.read_exact(0, min(size, signature.size)) else fail file.error(:changed)
+  if head == signature {
+    return file.read_exact(head.size, size - head.size) else fail file.error(:changed)
+  }
+
+  if size > signature.size or not is_torn_signature(head) {
+    fail BadFile { name: file.name, problem: :foreign }
+  }
+
+  none
+}
+
+// A power cut can leave zeros in place of what was being written.
+fn is_torn_signature(head: [u8]) -> Bool {
+  require head.size <= signature.size
+
+  for i, byte in head {
+    if byte != signature[i] and byte != 0 { return false }
+  }
+
+  true
+}
+
+fn parse(bytes: [u8]) -> (Reading, frames.End) {
+  claim if succeeds { pager.has_no_long_jump(result.0.archive.records) }
+  claim if succeeds and result.0.is_finished { result.1.size == bytes.size }
+
+  (texts, end) = frames.split(bytes)
+  var archive = Archive.new(), is_finished = false
+  for text in texts {
+    page = json.decode_saved<SavedPage>(text)
+    for record in page.records {
+      if not can_follow(archive, record) { fail frames.Damaged {} }
+      archive.add(record)
+    }
+
+    is_finished = page.is_finished
+  }
+
+  (Reading { archive, is_finished: is_finished and end.size == bytes.size }, end)
+}
+
+// Whether a read could have accepted `record` next.
+fn can_follow(archive: Archive, record: Record) -> Bool {
+  last = archive.records.last() else return 0 <= record.sequence < sequence.modulus
+  last.sequence < record.sequence <= last.sequence + sequence.half
+}
+
+// A file that's being read into, which no other run can use until this is dropped. It holds
+// `record_count` records.
+pub type Writer {
+  log: io.Appender,
+  end: frames.End,
+  pub readonly record_count: Size,
+  is_finished: Bool,
+}
+
+// Opens the file for a read, or creates it, and returns the records that it holds.
+pub fn open(path: Path) -> (Writer, Archive) {
+  claim if succeeds {
+    result.0.record_count == result.1.records.size and pager.has_no_long_jump(result.1.records)
+  }
+
+  var log = io.open_appender(path, wait: 0s) catch io.Error { reason: :busy, .. } {
+    // If it's only locked by an upload, that's for a moment.
+    _ = open_unless_in_use(path)
+    io.open_appender(path, wait: 5s)
+  }
+
+  bytes = pages_in(log.file)
+  (reading, end) = parse(bytes else []) catch _ {
+    fail BadFile { name: path.display(), problem: :damaged }
+  }
+
+  if bytes is none {
+    log.cut_to(0)
+    log.add(signature)
+  }
+
+  // A run that was killed may have left its last page unsynced.
+  log.sync()
+
+  Reading { archive, is_finished } = take reading
+  (Writer { log, end, record_count: archive.records.size, is_finished }, archive)
+}
+
+// Puts the records of `archive` that the file doesn't have yet on disk. If there are none, a
+// finished file stays finished.
+pub fn Writer.save(edit self, archive: Archive, is_finished: Bool) {
+  require @record_count <= archive.records.size
+  claim @record_count == if succeeds { archive.records.size } else { old @record_count }
+
+  // What's written is one page, of just the new records, and it's synced.
+  claim frames.encode.calls.size <= 1
+  claim before frames.encode(_, text) {
+    any page: SavedPage {
+      json.spells(text, page)
+        and page.records == archive.records[old @record_count..]
+        and page.is_finished == is_finished
+    }
+  }
+
+  claim if succeeds
+      and (archive.records.size > old @record_count or (is_finished and not old @is_finished)) {
+    io.Appender.add returned _ and after io.Appender.add returned _ { io.Appender.sync returned _ }
+  }
+
+  records = archive.records[@record_count..]
+  if records.is_empty() and (@is_finished or not is_finished) { return }
+
+  (frame, end) = frames.encode(@end, json.encode(SavedPage { records, is_finished }))
+  start = signature.size + @end.size
+  if @log.size > start {
+    // A torn page is replaced. Its first byte stays, or a stop just now could leave the file
+    // looking finished. The cut is synced, or a power cut could leave the rest behind the new page.
+    @log.cut_to(if @log.file.read_exact(start, 1) == frame[..1] { start + 1 } else { start })
+    @log.sync()
+  }
+
+  @log.add(frame[@log.size - start..])
+  @log.sync()
+  (@end, @record_count, @is_finished) = (end, archive.records.size, is_finished)
+}
