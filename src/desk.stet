@@ -3,10 +3,11 @@ import error
 import multipart
 import net
 import settings
+import sha256
 import streams
 import uuid
 import web
-import ./archive { Archive }
+import ./archive { Reading }
 import ./report
 
 pub type Desk { api: web.Client }
@@ -29,21 +30,24 @@ fn is_unencrypted_and_remote(url: Url) -> Bool {
     and not net.is_loopback(host.trim_prefix("[").trim_suffix("]"))
 }
 
+// Where an upload's idempotency key comes from. One from its contents is the same in every run.
+pub type KeySource = random | contents
+
 // Streams the archive and its summary as one form, and fails unless the desk confirms it. Every try
 // has the same idempotency key and the same bytes, so the desk can drop a repeat.
-pub fn Desk.upload(self, case_id: Str, archive: Archive) {
+pub fn Desk.upload(self, case_id: Str, reading: Reading, key_source: KeySource) {
   // The form holds the case and this archive's summary, and then a file of all this archive's
   // lines.
   claim before multipart.encode_streamed(parts, name, _, _, size) {
     parts is [:field("case", sent_case), :file("summary", _, _, summary)]
       and sent_case == case_id
-      and (any report.summary_json(of) returned text { of == archive and summary == text.bytes })
+      and (any report.summary_json(of) returned text { of == reading and summary == text.bytes })
       and name == "archive"
-      and any report.archive_lines(of) returned text { of == archive and size == text.size }
+      and any report.archive_lines(of) returned text { of == reading.archive and size == text.size }
   }
 
   claim before next_piece(file, _) {
-    any report.archive_lines(of) returned text { of == archive and file == text }
+    any report.archive_lines(of) returned text { of == reading.archive and file == text }
   }
 
   // Every try is a POST of that one form, at its whole size.
@@ -62,8 +66,8 @@ pub fn Desk.upload(self, case_id: Str, archive: Archive) {
     }
   }
 
-  summary = report.summary_json(archive)
-  lines = report.archive_lines(archive)
+  summary = report.summary_json(reading)
+  lines = report.archive_lines(reading.archive)
   form = multipart.encode_streamed(
     [:field("case", case_id), :file("summary", "summary.json", "application/json", summary)],
     "archive",
@@ -72,10 +76,14 @@ pub fn Desk.upload(self, case_id: Str, archive: Archive) {
     lines.size,
   )
 
-  key = "{uuid.v4(Random.bytes(16))}"
+  key = match key_source {
+    :random => uuid.v4(Random.bytes(16))
+    :contents => key_of([case_id, summary, lines])
+  }
+
   call = web.Request {
     method: "POST",
-    headers: [("content-type", form.content_type), ("idempotency-key", key)],
+    headers: [("content-type", form.content_type), ("idempotency-key", "{key}")],
     truncate_body: true,  // Only the reply's status and headers matter.
   }
 
@@ -94,6 +102,17 @@ pub fn Desk.upload(self, case_id: Str, archive: Archive) {
   })
 
   _ = sent.require_success(call)
+}
+
+// Each part is hashed after its size, so that text can't move from one to the next unnoticed.
+fn key_of(parts: [Str]) -> uuid.Uuid {
+  var hash = sha256.Sha256.new()
+  for part in parts {
+    hash.add("{part.size}:")
+    hash.add(part)
+  }
+
+  uuid.of_version(8, hash.digest())
 }
 
 // The form's source for its file. It has a name of its own so that a claim can say what it's given.

@@ -6,7 +6,7 @@ import cli
 import error
 import io
 import settings
-import ./archive { Archive }
+import ./archive { Archive, Reading }
 import ./desk
 import ./device
 import ./report
@@ -40,7 +40,9 @@ fn connect(options: Options) -> (device.Device, desk.Desk) {
 
 // Only the archive of a read that finished is uploaded, and only once.
 claim before desk.Desk.upload(_, _, uploaded) {
-  not desk.Desk.upload called and any device.Device.read_log(_) returned whole { whole == uploaded }
+  not desk.Desk.upload called and any device.Device.read_log(_) returned whole {
+    uploaded == Reading { archive: whole, is_finished: true }
+  }
 }
 
 // Those two are all that the program does on the network.
@@ -51,7 +53,7 @@ fn run(options: Options) {
   claim before desk.Desk.upload(_, case_id, _) { case_id == options.case_id }
 
   // Success is only reported after the upload, and with that archive's own figures.
-  claim before report.receipt(summary) {
+  claim before report.receipt(_, summary) {
     any desk.Desk.upload(_, _, uploaded) returned _ { summary == report.summarize(uploaded) }
   }
 
@@ -69,11 +71,12 @@ fn run(options: Options) {
     fail Failure { trouble: :unread, cause: "{e}" }
   }
 
-  support.upload(options.case_id, archive) catch e {
+  reading = Reading { archive, is_finished: true }
+  support.upload(options.case_id, reading, :random) catch e {
     fail Failure { trouble: if e.had_no_effect() { :refused } else { :unconfirmed }, cause: "{e}" }
   }
 
-  Console.print(report.receipt(report.summarize(archive)))
+  Console.print(report.receipt("Uploaded", report.summarize(reading)))
 }
 
 fn main() -> u8 {

@@ -1,22 +1,30 @@
 // The two documents that the support desk gets: the archive, and the summary of its gaps.
 import json { Json }
-import ./archive { Archive, Gap, Record }
+import ./archive { Archive, Gap, Reading, Record }
 
 // `records` counts those in the archive, and `missing` those in the ranges of `overwritten`.
-pub data Summary is Json { records: Int, missing: Int, overwritten: List<Gap> }
+pub data Summary { records: Int, missing: Int, overwritten: List<Gap>, partial: Bool = false }
+pub Summary is Json { omits_defaults = true }
 
-pub fn summarize(archive: Archive) -> Summary {
-  claim result.records == archive.records.size and result.overwritten == archive.gaps()
+pub fn summarize(reading: Reading) -> Summary {
+  claim result.records == reading.archive.records.size
+  claim result.overwritten == reading.archive.gaps()
   claim result.missing == result.overwritten.sum(gap => gap.size)
+  claim result.partial == not reading.is_finished
 
-  overwritten = archive.gaps()
-  Summary { records: archive.records.size, missing: overwritten.sum(gap => gap.size), overwritten }
+  overwritten = reading.archive.gaps()
+  Summary {
+    records: reading.archive.records.size,
+    missing: overwritten.sum(gap => gap.size),
+    overwritten,
+    partial: not reading.is_finished,
+  }
 }
 
-pub fn summary_json(archive: Archive) -> Text {
-  claim json.try_decode<Summary>(result) == summarize(archive)
+pub fn summary_json(reading: Reading) -> Text {
+  claim json.try_decode<Summary>(result) == summarize(reading)
 
-  json.encode(summarize(archive))
+  json.encode(summarize(reading))
 }
 
 // The whole line of a record that has no other fields.
@@ -77,10 +85,11 @@ proof fn one_more_line(text: [u8], records: [Record], line: [u8], record: Record
   prove (text + line + ['\n']).parts('\n') == text.parts('\n')[..records.size] + [line, []]
 }
 
-// Returns what the technician is told after an upload.
-pub fn receipt(summary: Summary) -> Text {
-  uploaded = "Uploaded {summary.records.with_noun("record")}"
-  if summary.overwritten.is_empty() { return "{uploaded}, with no gaps." }
+// Returns what the technician is told at the end of a run. `verb` says what was done.
+pub fn receipt(verb: Str, summary: Summary) -> Text {
+  done = "{verb} {summary.records.with_noun("record")}"
+  warning = if summary.partial { " The read is unfinished." } else { "" }
+  if summary.overwritten.is_empty() { return "{done}, with no gaps.{warning}" }
   gaps = summary.overwritten.size.with_noun("gap")
-  "{uploaded}, with {summary.missing.with_noun("record")} overwritten in {gaps}."
+  "{done}, with {summary.missing.with_noun("record")} overwritten in {gaps}.{warning}"
 }
