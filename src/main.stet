@@ -1,30 +1,45 @@
-// flashpager --device URL [--interval DURATION] CASE
+// flashpager --device URL [--file FILE] [--interval DURATION] CASE
+// flashpager --device URL --file FILE [--interval DURATION]
+// flashpager --file FILE [--partial] CASE
 //
-// Reads a device's flash log, and uploads it to a support case. DESK_URL says where the support
-// desk is, and DESK_TOKEN is its token.
+// Reads a device's flash log, and uploads it to a support case, at once or by way of a file.
+// DESK_URL says where the support desk is, and DESK_TOKEN is its token.
 import cli
 import error
 import io
 import settings
+import system
 import ./archive { Archive, Reading }
-import ./desk
-import ./device
+import ./desk { Desk }
+import ./device { Device }
 import ./report
+import ./saved_read
 
-// Uploads a device's flash log to a support case.
+// Uploads a device's flash log to a support case, or saves it to upload later.
 data Options {
-  case_id: CaseId,                    // the support case
-  device: cli.Setting,                // the device's address
+  case_id: CaseId?,                   // the support case to upload to
+  device: cli.Setting?,               // the address of the device to read
+  file: cli.File?,                    // where the read is kept, to be resumed or uploaded
+  partial: Bool,                      // upload FILE even if its read is unfinished
   interval: device.Interval = 500ms,  // the least time between two requests to the device
 }
+  where not partial or device is none, "--partial can't be used with --device",
+    not partial or (file is not none and case_id is not none), "--partial needs --file and CASE",
+    file is not none or device is not none, "--file or --device is needed",
+    file is not none or case_id is not none, "--file or CASE is needed",
+    device is not none or case_id is not none, "--device or CASE is needed"
 
-Options is cli.Cli { case_id as "CASE", device as "--device URL" }
+Options is cli.Cli {
+  case_id as "CASE", device as "--device URL", file as "--file FILE"
+}
 
 type CaseId = Text where not it.is_blank(), "can't be blank"
 
 // The ways that a run can fail.
 table Trouble | exit_code: u8 | message: LogLine {
   unread      | 1             | "nothing was uploaded, as the log couldn't be read"
+  stopped     | 1             | "the read didn't finish"
+  unfinished  | 1             | "nothing was uploaded, as the read is unfinished"
   bad_setting | 2             | "can't start"
   refused     | 3             | "the archive wasn't uploaded"
   unconfirmed | 4             | "the desk didn't confirm the upload, so check the case before you try again"
@@ -32,34 +47,100 @@ table Trouble | exit_code: u8 | message: LogLine {
 
 type Failure { trouble: Trouble, cause: LogLine }
 
-fn connect(options: Options) -> (device.Device, desk.Desk) {
-  url = settings.parse_url(options.device.setting())
-    else fail error.other("--device must be an http or https URL")
-  (device.at(url, options.interval), desk.from_env())
+// Returns the device if there's one to read, and the desk if there's a case to upload to.
+fn connect(options: Options) -> (Device?, Desk?) {
+  var source: Device? = none
+  if options.device is some(address) {
+    url = settings.parse_url(address.setting())
+      else fail error.other("--device must be an http or https URL")
+    source = device.at(url, options.interval)
+  }
+
+  (source, if options.case_id is none { none } else { desk.from_env() })
 }
 
-// Only the archive of a read that finished is uploaded, and only once.
-claim before desk.Desk.upload(_, _, uploaded) {
-  not desk.Desk.upload called and any device.Device.read_log(_) returned whole {
-    uploaded == Reading { archive: whole, is_finished: true }
+// What's uploaded is the archive of a read that finished, or else just what a file holds, with its
+// own mark. It's only uploaded once.
+claim before Desk.upload(_, _, uploaded, _) {
+  not Desk.upload called
+    and if Device.read_log called {
+      uploaded.is_finished and any Device.read_log returned whole { whole == uploaded.archive }
+    } else {
+      any saved_read.load returned loaded { loaded == uploaded }
+    }
+}
+
+// Those two are all that the program does on the network, and these are all that it does to files.
+claim never uses network except [Device.read_log, Desk.upload]
+claim never uses files except [saved_read.load, saved_read.open, saved_read.Writer.save]
+
+fn read_whole(source: Device) -> Archive {
+  source.read_log(Archive.new(), (_, _) => {}) catch e {
+    fail Failure { trouble: :unread, cause: "{e}" }
   }
 }
 
-// Those two are all that the program does on the network.
-claim never uses network except [device.Device.read_log, desk.Desk.upload]
+fn read_into(path: Path, source: Device) -> Archive {
+  // The read goes on from just what the file holds.
+  claim before Device.read_log(_, from, _) {
+    any saved_read.open returned opened { opened.1 == from }
+  }
+
+  var (file, saved) = saved_read.open(path) catch e {
+    fail Failure { trouble: :bad_setting, cause: "{e}" }
+  }
+
+  source.read_log(saved, (archive, is_finished) => file.save(archive, is_finished)) catch e {
+    fail Failure { trouble: :stopped, cause: "{e}. {holdings(path, file.record_count)}" }
+  }
+}
+
+fn load(path: Path, allows_partial: Bool) -> Reading {
+  reading = saved_read.load(path) catch e { fail Failure { trouble: :bad_setting, cause: "{e}" } }
+  if not (reading.is_finished or allows_partial) {
+    held = holdings(path, reading.archive.records.size)
+    advice: LogLine = "Go on with --device, or upload it as it is with --partial"
+    fail Failure { trouble: :unfinished, cause: "{held}. {advice}" }
+  }
+
+  reading
+}
+
+fn holdings(path: Path, record_count: Int) -> LogLine {
+  "{path.display()} holds {system.unquoted_line(record_count.with_noun("record"))}"
+}
 
 fn run(options: Options) {
-  claim before device.Device.read_log(source) { source.is_paced_at(options.interval) }
-  claim before desk.Desk.upload(_, case_id, _) { case_id == options.case_id }
-
-  // Success is only reported after the upload, and with that archive's own figures.
-  claim before report.receipt(_, summary) {
-    any desk.Desk.upload(_, _, uploaded) returned _ { summary == report.summarize(uploaded) }
+  claim before Device.read_log(source, _, _) { source.is_paced_at(options.interval) }
+  claim before Desk.upload(_, case_id, uploaded, key_source) {
+    options.case_id is some(named)
+      and case_id == named
+      and (uploaded.is_finished or options.partial)
+      and (key_source is :contents) == (options.file is not none)
   }
 
-  claim if succeeds { desk.Desk.upload returned _ }
+  // An upload is only reported after it's done, and with that archive's own figures.
+  claim before report.receipt(verb, summary) {
+    if options.case_id is none {
+      verb == "Saved" and any read_into returned saved {
+        summary == report.summarize(Reading { archive: saved, is_finished: true })
+      }
+    } else {
+      any Desk.upload(_, _, uploaded, _) returned _ { summary == report.summarize(uploaded) }
+    }
+  }
+
+  claim if succeeds {
+    if options.case_id is none { read_into returned _ } else { Desk.upload returned _ }
+  }
+
   claim if fails Failure(failure) {
-    (failure.trouble is :unread | :bad_setting) == desk.Desk.upload never called
+    (failure.trouble is :refused | :unconfirmed) == Desk.upload called
+  }
+
+  // A run without a device never changes a file.
+  claim if options.device is none {
+    saved_read.open never called and saved_read.Writer.save never called
   }
 
   // The desk's settings are checked first, so that a mistake in them doesn't waste a long read.
@@ -67,12 +148,18 @@ fn run(options: Options) {
     fail Failure { trouble: :bad_setting, cause: "{e}" }
   }
 
-  archive = source.read_log(Archive.new(), (_, _) => {}) catch e {
-    fail Failure { trouble: :unread, cause: "{e}" }
+  reading = match (source, options.file?.path()) {
+    (some(device), none) => Reading { archive: read_whole(device), is_finished: true }
+    (some(device), some(path)) => Reading { archive: read_into(path, device), is_finished: true }
+    (none, some(path)) => load(path, options.partial)
+    (none, none) => panic("the options name a device or a file")
   }
 
-  reading = Reading { archive, is_finished: true }
-  support.upload(options.case_id, reading, :random) catch e {
+  (some(case_id), some(destination)) = (options.case_id, support)
+    else return Console.print(report.receipt("Saved", report.summarize(reading)))
+
+  key_source: desk.KeySource = if options.file is none { :random } else { :contents }
+  destination.upload(case_id, reading, key_source) catch e {
     fail Failure { trouble: if e.had_no_effect() { :refused } else { :unconfirmed }, cause: "{e}" }
   }
 
@@ -80,8 +167,12 @@ fn run(options: Options) {
 }
 
 fn main() -> u8 {
-  // Apart from `--help`, only a confirmed upload exits with 0.
-  claim if result == 0 { desk.Desk.upload returned _ or cli.read failed _ }
+  // Apart from `--help`, only a confirmed upload exits with 0, or a saved read that names no case.
+  claim if result == 0 {
+    Desk.upload returned _
+      or cli.read failed _
+      or (read_into returned _ and any run(options) returned _ { options.case_id is none })
+  }
 
   options = cli.read<Options>("flashpager") catch e { return cli.report(e) }
   run(options) catch failure {

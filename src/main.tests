@@ -3,9 +3,10 @@ import json
 import multipart
 import tasks
 import server/scenarios {
-  CommandResult, FakeResponse, PeerRequest, Peers, peer_address, run_command, set_peer,
+  CommandResult, FakeResponse, PeerRequest, Peers, becomes_true, peer_address, read_file_bytes,
+  run_command, set_peer, start_command, write_file,
 }
-import ./fake_flash { Flash, damaged_page }
+import ./fake_flash { Flash, damaged_page, event_of }
 
 with scenarios
 
@@ -16,6 +17,7 @@ shared type Services {
   flash: Flash = Flash { oldest: 65_533, size: 5, page_size: 2, overlap: 1, writes: [4] },
   device_replies: List<FakeResponse> = [],  // for the next requests in turn, in place of the flash
   device_calls: List<Moment> = [],
+  outage: (Int, FakeResponse)? = none,    // a cursor, and the reply that it always gets
   uploads: Map<Text, Upload> = Map(),     // by idempotency key
   desk_replies: List<FakeResponse> = [],  // for the next uploads in turn. Each later one gets a 201
   upload_tries: Int = 0,
@@ -27,7 +29,10 @@ Services is Peers {
       expect request.route == ["GET", "log"] and request.header("authorization") is none
       @device_calls.push(request.at)
       if not @device_replies.is_empty() { return @device_replies.remove(0) }
-      return FakeResponse { body: @flash.serve(request.query.get("after")?.to_int()) }
+
+      after = request.query.get("after")?.to_int()
+      if @outage is some((cursor, reply)) and after == cursor { return copy reply }
+      return FakeResponse { body: @flash.serve(after) }
     }
 
     expect request.route == ["POST", "uploads"]
@@ -402,5 +407,159 @@ test "a message about the desk's settings blames the one that's wrong, in a tech
     expect run.stderr.contains("DESK_TOKEN") == is_allowed
     expect run.stderr.contains("DESK_URL") == not is_allowed
     expect_plain_words(run)
+  })
+}
+
+// A full log of 12 records, numbered 65530 to 65535 and then 0 to 5, in pages of 4.
+fn twelve_records() -> Services { Services { flash: Flash { oldest: 65_530, size: 12 } } }
+
+fn read_command(rest: Str = "") -> Text { "--device {peer_address("device")} --file F {rest}" }
+
+// Reads into F, with no desk settings.
+fn save() -> CommandResult { run_command("DESK_URL= DESK_TOKEN= {read_command()}") }
+
+fn printed(line: Str) -> CommandResult { CommandResult { stdout: "{line}\n" } }
+
+fn lines_for(from: Int, to: Int) -> Text {
+  List
+    .filled_by(to - from, i => "\{\"sequence\":{from + i},\"event\":\"{event_of(from + i)}\"\}\n")
+    .join("")
+}
+
+fn last_upload() -> Upload {
+  Peers.uploads.values().last() else panic("there's an upload")
+}
+
+// Leaves F with the first 8 of the twelve records.
+fn save_eight() {
+  Peers.outage = (1, FakeResponse { status: 503 })
+  expect save().exit_code == 1
+  Peers.outage = none
+}
+
+test "a wrong mix of options, or a file that can't be used, exits with 2 before any request" {
+  (arguments, named) = each(
+    ("--device URL --file notes.txt", "notes.txt"),
+    ("--device URL --file notes.txt C-1", "notes.txt"),
+    ("--file notes.txt --partial C-1", "notes.txt"),
+    ("--device URL --file absent/pump4.log", "pump4.log"),
+    ("--file pump4.log C-1", "pump4.log"),
+    ("--device URL --file pump4.log --partial", "--partial"),
+    ("--device URL --file pump4.log --partial C-1", "--partial"),
+    ("--device URL --partial C-1", "--partial"),
+    ("--partial C-1", "--file"),
+    ("--file pump4.log", "CASE"),
+    ("--file pump4.log --partial", "CASE"),
+    ("--device URL", "CASE"),
+    ("C-1", "--device"),
+    ("DESK_TOKEN= --device URL --file pump4.log C-1", "DESK_TOKEN"),
+  )
+  notes = "Pump 4 trips at night.\nCall back on Monday.\n"
+  with_services(() => {
+    write_file("notes.txt", notes)
+    run = run_command(arguments.replace("URL", peer_address("device")))
+    expect run.exit_code == 2 and run.stdout == "" and run.stderr.contains(named)
+    expect Peers.device_calls.is_empty() and Peers.upload_tries == 0
+    expect read_file_bytes("notes.txt") == notes.bytes
+    expect read_file_bytes("pump4.log") is none and read_file_bytes("absent/pump4.log") is none
+  })
+}
+
+test "a saved read is uploaded later, with one key for each case" with Peers = twelve_records() {
+  with_services(() => {
+    expect save() == printed("Saved 12 records, with no gaps.")
+    saved = read_file_bytes("F")
+
+    Peers.desk_replies = List.filled(5, FakeResponse { status: 0 })
+    expect run_command("--file F C-1").exit_code == 4
+    uploaded = printed("Uploaded 12 records, with no gaps.")
+    for command in ["--file F C-1", "--file F --partial C-1", read_command("C-1")] {
+      expect run_command(command) == uploaded
+    }
+
+    expect Peers.upload_tries == 8 and Peers.uploads.size == 1
+
+    // A run without the file sends the same parts, under a key of its own.
+    expect run_command("--device {peer_address("device")} C-1") == uploaded
+    expect Peers.uploads.values() == List.filled(2, last_upload())
+
+    expect run_command("--file F C-2") == uploaded and Peers.uploads.size == 3
+    expect read_file_bytes("F") == saved
+    expect saved is some(bytes) and not bytes.contains("placeholder-token")
+  })
+}
+
+test "a read that stops is only uploaded as partial, and goes on later"
+    with Peers = twelve_records() {
+  with_services(() => {
+    if each(true, false) {
+      Peers.outage = (1, FakeResponse { status: 503 })
+      run = run_command(read_command("C-1"))
+      expect run.exit_code == 1 and run.stdout == "" and run.stderr.contains(`"F" holds 8 records`)
+    } else {
+      Peers.outage = (1, FakeResponse { delay_ms: 9000 })
+      process = start_command(read_command("C-1"))
+      expect becomes_true(5s, () => Peers.device_calls.size == 4)
+      process.signal(:kill)
+    }
+
+    refused = run_command("--file F C-1")
+    expect refused.exit_code == 1 and refused.stderr.contains("--partial")
+    expect Peers.upload_tries == 0
+
+    expect run_command("--file F --partial C-1")
+      == printed("Uploaded 8 records, with no gaps. The read is unfinished.")
+    expect last_upload().summary == `{"records":8,"missing":0,"overwritten":[],"partial":true}`
+    expect last_upload().archive == lines_for(65_530, 65_538)
+
+    Peers.outage = none
+    Peers.flash.write(6)
+    expect run_command(read_command("C-1")) == printed("Uploaded 18 records, with no gaps.")
+    expect Peers.uploads.size == 2 and last_upload().archive == lines_for(65_530, 65_548)
+    expect last_upload().summary == `{"records":18,"missing":0,"overwritten":[]}`
+  })
+}
+
+test "a read goes on from a last record that's now the oldest" with Peers = twelve_records() {
+  with_services(() => {
+    save_eight()
+    Peers.flash.write(7)
+    expect save() == printed("Saved 19 records, with no gaps.")
+  })
+}
+
+test "a log without the file's last record leaves the file unchanged"
+    with Peers = twelve_records() {
+  with_services(() => {
+    save_eight()
+    saved = read_file_bytes("F")
+    match each(0..3) {
+      0 => Peers.flash.write(8)
+      1 => Peers.flash.write(65_536)  // Number 1 has another event.
+      else => Peers.flash.size = 0
+    }
+
+    run = save()
+    expect run.exit_code == 1 and run.stderr.contains("read into a new file")
+    expect run.stderr.contains(`"F" holds 8 records`) and read_file_bytes("F") == saved
+  })
+}
+
+test "a finished file is brought up to date, however much the device has written"
+    with Peers = Services {
+      flash: Flash { oldest: 0, size: 40_000, room: 25_536, page_size: 1000 },
+    } {
+  set_time_limit(120s)
+  with_services(() => {
+    expect save() == printed("Saved 40,000 records, with no gaps.")
+    Peers.flash.write(60_000)
+    Peers.device_calls.clear()
+    expect save() == printed("Saved 100,000 records, with no gaps.")
+      and Peers.device_calls.size < 70
+    expect save() == printed("Saved 100,000 records, with no gaps.")
+
+    expect run_command("--file F C-1").exit_code == 0
+    expect last_upload().archive == lines_for(0, 100_000)
+    expect last_upload().summary == `{"records":100000,"missing":0,"overwritten":[]}`
   })
 }
