@@ -3,8 +3,8 @@ import json
 import multipart
 import tasks
 import server/scenarios {
-  CommandResult, FakeResponse, PeerRequest, Peers, becomes_true, peer_address, read_file_bytes,
-  run_command, set_peer, start_command, write_file,
+  CommandResult, FakeResponse, PeerRequest, Peers, becomes_true, power_loss, set_disk_fault,
+  peer_address, read_file_bytes, run_command, set_peer, start_command, write_file,
 }
 import ./fake_flash { Flash, damaged_page, event_of }
 
@@ -17,7 +17,8 @@ shared type Services {
   flash: Flash = Flash { oldest: 65_533, size: 5, page_size: 2, overlap: 1, writes: [4] },
   device_replies: List<FakeResponse> = [],  // for the next requests in turn, in place of the flash
   device_calls: List<Moment> = [],
-  outage: (Int, FakeResponse)? = none,    // a cursor, and the reply that it always gets
+  outage: (Int, FakeResponse)? = none,  // a cursor, and the reply that it always gets
+  latest_cursor: Int? = none,
   uploads: Map<Text, Upload> = Map(),     // by idempotency key
   desk_replies: List<FakeResponse> = [],  // for the next uploads in turn. Each later one gets a 201
   upload_tries: Int = 0,
@@ -31,6 +32,7 @@ Services is Peers {
       if not @device_replies.is_empty() { return @device_replies.remove(0) }
 
       after = request.query.get("after")?.to_int()
+      if after is not none { @latest_cursor = after }
       if @outage is some((cursor, reply)) and after == cursor { return copy reply }
       return FakeResponse { body: @flash.serve(after) }
     }
@@ -561,5 +563,142 @@ test "a finished file is brought up to date, however much the device has written
     expect run_command("--file F C-1").exit_code == 0
     expect last_upload().archive == lines_for(0, 100_000)
     expect last_upload().summary == `{"records":100000,"missing":0,"overwritten":[]}`
+  })
+}
+
+// Uploads F as it is, and returns how many records it has, and whether it's marked as partial.
+fn upload_as_it_is() -> (Int, Bool) {
+  expect run_command("--file F --partial C-{Peers.upload_tries}").exit_code == 0
+  size = last_upload().archive.lines().size
+  expect last_upload().archive == lines_for(65_530, 65_530 + size)
+  (size, last_upload().summary.contains(`"partial":true`))
+}
+
+test "however a read is stopped, the file keeps its pages, and can be resumed"
+    with Peers = twelve_records() {
+  set_time_limit(120s)
+  with_services(() => {
+    // There may be no file yet, or one that's cut short within its second page.
+    if each(false, true) {
+      save_eight()
+      saved = read_file_bytes("F") else panic("it was saved")
+      write_file("F", saved[..saved.size - 9])
+      power_loss()
+      Peers.latest_cursor = none
+    }
+
+    run = simulate(() => save())
+    power_loss()
+
+    // A request's cursor is a record that had been accepted by then.
+    if Peers.latest_cursor is not none or run.exit_code == 0 {
+      (size, is_partial) = upload_as_it_is()
+      expect size > ((Peers.latest_cursor else 65_530) - 65_530).floor_mod(65_536)
+      expect is_partial == (size < 12)
+      if run.exit_code == 0 { expect not is_partial }
+    }
+
+    expect save() == printed("Saved 12 records, with no gaps.")
+    power_loss()
+    expect upload_as_it_is() == (12, false)
+  })
+}
+
+test "whatever fails, a file that's uploaded again is filed once" with Peers = twelve_records() {
+  with_services(() => {
+    expect save().exit_code == 0
+    saved = read_file_bytes("F")
+    _ = simulate(() => run_command("--file F C-1"))
+    expect run_command("--file F C-1").exit_code == 0 and Peers.uploads.size == 1
+    expect last_upload().archive == lines_for(65_530, 65_542) and read_file_bytes("F") == saved
+  })
+}
+
+test "a write that fails ends the read, and the message counts what's on disk"
+    with Peers = twelve_records() {
+  with_services(() => {
+    pages = each(0..3)
+    set_disk_fault(:error_after(2 + pages), checks_next_run: false)  // A new file takes two syncs.
+    run = run_command(read_command("C-1"))
+    expect run.exit_code == 1 and run.stderr.contains("holds {4 * pages} records")
+    expect Peers.upload_tries == 0
+
+    set_disk_fault(:ok)
+    expect upload_as_it_is() == (4 * pages, true)
+  })
+}
+
+test "a finished file is only unfinished once a later read adds to it"
+    with Peers = twelve_records() {
+  with_services(() => {
+    expect save().exit_code == 0
+    Peers.flash.write(6)
+    (cursor, expected) = each((4, (12, false)), (8, (15, true)))
+    Peers.outage = (cursor, FakeResponse { status: 503 })
+    expect save().exit_code == 1 and upload_as_it_is() == expected
+  })
+}
+
+test "an empty log makes a finished file, which a later read starts afresh"
+    with Peers = Services { flash: Flash { oldest: 65_530, size: 0, room: 9 } } {
+  with_services(() => {
+    expect save() == printed("Saved 0 records, with no gaps.") and upload_as_it_is() == (0, false)
+    Peers.flash.write(5)
+    expect save() == printed("Saved 5 records, with no gaps.") and upload_as_it_is() == (5, false)
+  })
+}
+
+test "gaps from every run are counted, and a read goes on from just after one"
+    with Peers = twelve_records() {
+  with_services(() => {
+    Peers.flash = Flash { ..Peers.flash, page_size: 1, writes: [0, 3] }
+    Peers.outage = (65_533, FakeResponse { status: 503 })
+    expect save().exit_code == 1
+
+    Peers.outage = none
+    Peers.flash.writes = [0, 2]
+    expect save() == printed("Saved 12 records, with 3 records overwritten in 2 gaps.")
+    expect run_command("--file F C-1").exit_code == 0
+    expect last_upload().archive
+      == lines_for(65_530, 65_531) + lines_for(65_533, 65_534) + lines_for(65_535, 65_545)
+    expect_faithful(last_upload())
+  })
+}
+
+test "a file that's being read into is refused, and one that's being uploaded isn't"
+    with Peers = twelve_records() {
+  with_services(() => {
+    Peers.outage = (1, FakeResponse { delay_ms: 9000 })
+    reader = start_command(read_command())
+    expect becomes_true(5s, () => Peers.device_calls.size == 4)
+    saved = read_file_bytes("F")
+    run = run_command(each(read_command(), read_command("C-1"), "--file F --partial C-1"))
+    expect run.exit_code == 2 and run.stderr.contains(`"F": another run is reading into it`)
+    expect Peers.device_calls.size == 4
+      and Peers.upload_tries == 0
+      and read_file_bytes("F") == saved
+
+    reader.signal(:kill)
+    Peers.outage = none
+    Peers.desk_replies.push(FakeResponse { status: 201, delay_ms: 30_000 })
+    uploader = start_command("--file F --partial C-1")
+    expect becomes_true(5s, () => Peers.upload_tries == 1)
+    expect save() == printed("Saved 12 records, with no gaps.")
+    expect uploader.wait_for_exit(1m) == 0 and last_upload().archive == lines_for(65_530, 65_538)
+  })
+}
+
+test "two reads and an upload can use one file at once" with Peers = twelve_records() {
+  with_services(() => {
+    if each(false, true) { save_eight() }
+    commands = [read_command(), read_command(), "--file F C-1"]
+    runs = simulate(only: [], () => tasks.map_index(3, i => run_command(commands[i])))
+    for run in runs[..2] {
+      expect run.exit_code == 0 or run.stderr.contains("another run")
+    }
+
+    expect runs[..2].any(run => run.exit_code == 0)
+    for _, upload in Peers.uploads { expect upload.archive == lines_for(65_530, 65_542) }
+    expect upload_as_it_is() == (12, false)
   })
 }
