@@ -27,12 +27,26 @@ spec fn is_copy_of(record: Record, entry: Entry) -> Bool {
     and record.sequence.floor_mod(65_536) == entry.seq
 }
 
-spec fn holds_every_page(records: [Record], saved: Archive) -> Bool {
-  every Device.read_page(_, _) returned page {
-    pager.is_astray(saved, page) or every entry in page.records {
-      any record in records { is_copy_of(record, entry) }
-    }
+spec fn holds_page(records: [Record], page: Page) -> Bool {
+  every entry in page.records {
+    any record in records { is_copy_of(record, entry) }
   }
+}
+
+// A page that was astray is left out, since its records can't be placed. No accepted page is.
+spec fn holds_every_page(records: [Record], saved: Archive) -> Bool {
+  (every Device.read_page(_, _) returned page {
+    pager.has_lost_its_cursor(saved.records, page) or holds_page(records, page)
+  })
+    and (every pager.resume(_, page, _) returned _ { holds_page(records, page) })
+    and every pager.Pager.add_page(_, page) returned _ { holds_page(records, page) }
+}
+
+// Whether `archive` has what was saved, then what was served, and nothing else.
+spec fn is_all_that_was_read(archive: Archive, saved: Archive) -> Bool {
+  archive.records.starts_with(saved.records)
+    and holds_every_page(archive.records, saved)
+    and holds_nothing_else(archive.records, saved)
 }
 
 spec fn holds_nothing_else(records: [Record], saved: Archive) -> Bool {
@@ -60,12 +74,7 @@ pub fn Device.read_log<E>(self, saved: Archive, save: fn(Archive, Bool) fails E)
   proved require pager.has_no_long_jump(saved.records)
 
   // The archive holds all that was saved or served and nothing else, and no failure is passed over.
-  claim if succeeds {
-    result.records.starts_with(saved.records)
-      and holds_every_page(result.records, saved)
-      and holds_nothing_else(result.records, saved)
-  }
-
+  claim if succeeds { is_all_that_was_read(result, saved) }
   claim if succeeds { pager.has_no_long_jump(result.records) }
   claim if succeeds {
     Device.read_page never failed and pager.Pager.add_page never failed and hand_over never failed
@@ -106,6 +115,8 @@ pub fn Device.read_log<E>(self, saved: Archive, save: fn(Archive, Bool) fails E)
     not (pager.start called or pager.resume called) or last pager.Pager.cursor returned cursor
   }
 
+  claim before pager.Pager.add_page(_, page) { last Device.read_page returned page }
+
   claim if succeeds {
     result.records.is_empty() or last pager.Pager.is_done returned true
   }
@@ -125,8 +136,10 @@ pub fn Device.read_log<E>(self, saved: Archive, save: fn(Archive, Bool) fails E)
       and after pager.Pager.add_page returned _ { hand_over returned _ }
   }
 
-  claim before hand_over(_, _, _) {
-    (pager.start returned _ or pager.resume returned _) and pager.Pager.add_page never failed
+  claim before hand_over(archive, _, _) {
+    (pager.start returned _ or pager.resume returned _)
+      and pager.Pager.add_page never failed
+      and is_all_that_was_read(archive, saved)
   }
 
   // A read is only saved as finished at its end, and what's saved then is what's returned.
@@ -163,6 +176,8 @@ pub fn Device.read_log<E>(self, saved: Archive, save: fn(Archive, Bool) fails E)
     }
 
     loop {
+      invariant is_all_that_was_read(progress.archive, saved)
+
       is_finished = progress.is_done()
       hand_over(progress.archive, is_finished, save)
       if is_finished { return progress.archive }

@@ -13,10 +13,17 @@ pub fn first_cursor(saved: Archive) -> u16? {
   sequence.wrap(before_last.sequence)
 }
 
+// Whether the page's newest is a lap or more ahead of the record before the last.
+pub spec fn has_lost_its_cursor(saved: [Record], page: Page) -> Bool {
+  saved.size >= 2
+    and page.newest is some(seq)
+    and counted_on(saved[saved.size - 1].sequence, seq) - saved[saved.size - 2].sequence >= 65_536
+}
+
 // Whether the page for `first_cursor` may have missed the last record only because a newer one has
 // the cursor's number. If the log still has the last record, that's now its oldest.
 pub fn is_astray(saved: Archive, page: Page) -> Bool {
-  claim if result { saved.records.size >= 2 and not has_last_of(saved, page) }
+  claim result == (has_lost_its_cursor(saved.records, page) and not has_last_of(saved, page))
 
   before_last = saved.records.get(saved.records.size - 2) else return false
   newest_seq = page.newest else return false

@@ -151,6 +151,10 @@ pub fn Writer.save(edit self, archive: Archive, is_finished: Bool) {
     }
   }
 
+  claim before io.Appender.add(_, added) {
+    any frames.encode returned encoded { added == encoded.0 or added == encoded.0[1..] }
+  }
+
   claim if succeeds
       and (archive.records.size > old @record_count or (is_finished and not old @is_finished)) {
     io.Appender.add returned _ and after io.Appender.add returned _ { io.Appender.sync returned _ }
