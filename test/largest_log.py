@@ -1,12 +1,15 @@
 #!/usr/bin/env python3
 # Runs the built program over real sockets on the largest log that 16 bits can number, and reads its
 # upload with Python's own form parser. One small server stands in for the device and the desk.
+# Then it reads that log into a file, through a write that fails and a kill, and uploads the file.
 import email
 import email.policy
 import http.server
 import json
 import os
+import resource
 import subprocess
+import tempfile
 import threading
 import time
 
@@ -37,6 +40,12 @@ class Services(http.server.BaseHTTPRequestHandler):
 
     def do_GET(self):
         arrivals.append(time.monotonic())
+        if len(arrivals) == stall_at:
+            stalled.set()
+            self.rfile.read()  # This waits until the program has gone.
+            self.close_connection = True
+            return
+
         after = self.path.partition("?after=")[2]
         start = 0 if not after else positions[int(after)] + 1
         page = log[max(start - OVERLAP, 0) : start + PAGE_SIZE]
@@ -72,6 +81,35 @@ def parts_of(headers, body):
 server = http.server.ThreadingHTTPServer(("127.0.0.1", int(os.environ["PORT"])), Services)
 threading.Thread(target=server.serve_forever, daemon=True).start()
 url = f"http://127.0.0.1:{server.server_port}"
+env = {**os.environ, "DESK_URL": url, "DESK_TOKEN": "placeholder-token"}
+program = os.environ["PROGRAM"]
+read = [program, "--device", url, "--interval", f"{INTERVAL_MS}ms"]
+stall_at, stalled = None, threading.Event()
+
+
+def run(command, **options):
+    return subprocess.run(command, env=env, capture_output=True, text=True, timeout=120, **options)
+
+
+def check_upload(counts, **marks):
+    [(path, headers, body)] = uploads
+    uploads.clear()
+    assert path == "/uploads" and headers["Authorization"] == "Bearer placeholder-token"
+    parts = parts_of(headers, body)
+    assert list(parts) == ["case", "summary", "archive"] and parts["case"] == b"C-1042"
+
+    records = [json.loads(line) for line in parts["archive"].splitlines()]
+    assert records == [line_of(count) for count in counts]
+
+    missing = [n for n in range(counts[0], counts[-1]) if n not in counts]
+    gaps = [{"first": n, "last": n, "size": 1} for n in missing]
+    summary = {"records": len(counts), "missing": len(gaps), "overwritten": gaps, **marks}
+    assert json.loads(parts["summary"]) == summary
+
+
+def limit_file_size():
+    resource.setrlimit(resource.RLIMIT_FSIZE, (500_000, 500_000))
+
 
 # First the most records, and then the most gaps.
 for step in [1, 2]:
@@ -80,22 +118,32 @@ for step in [1, 2]:
     arrivals, uploads = [], []
 
     began = time.monotonic()
-    subprocess.run(
-        [os.environ["PROGRAM"], "--device", url, "--interval", f"{INTERVAL_MS}ms", "C-1042"],
-        env={**os.environ, "DESK_URL": url, "DESK_TOKEN": "placeholder-token"},
-        check=True,
-        timeout=120,
-    )
+    run([*read, "C-1042"], check=True)
     assert arrivals[-1] - began >= (len(arrivals) - 1) * INTERVAL_MS / 1000
+    check_upload(log)
 
-    [(path, headers, body)] = uploads
-    assert path == "/uploads" and headers["Authorization"] == "Bearer placeholder-token"
-    parts = parts_of(headers, body)
-    assert list(parts) == ["case", "summary", "archive"] and parts["case"] == b"C-1042"
+    with tempfile.TemporaryDirectory() as folder:
+        file = ["--file", f"{folder}/read"]
 
-    records = [json.loads(line) for line in parts["archive"].splitlines()]
-    assert records == [line_of(count) for count in log]
+        # There's room for one page.
+        full = run([*read, *file], preexec_fn=limit_file_size)
+        assert full.returncode == 1 and "holds 1,000 records" in full.stderr, full
 
-    gaps = [{"first": n, "last": n, "size": 1} for n in range(log[0], log[-1]) if n not in log]
-    summary = {"records": len(log), "missing": len(gaps), "overwritten": gaps}
-    assert json.loads(parts["summary"]) == summary
+        # The next run gets three pages, the first of which repeats a record, and is killed.
+        arrivals, stall_at = [], 4
+        with subprocess.Popen([*read, *file]) as reader:
+            try:
+                assert stalled.wait(60)
+                assert run([program, *file, "--partial", "C-1042"]).returncode == 2
+            finally:
+                reader.kill()
+
+        stall_at = None
+        stalled.clear()
+        assert run([program, *file, "C-1042"]).returncode == 1 and not uploads
+        run([program, *file, "--partial", "C-1042"], check=True)
+        check_upload(log[:3999], partial=True)
+
+        assert run([*read, *file], check=True).stdout.startswith(f"Saved {len(log):,} records")
+        run([program, *file, "C-1042"], check=True)
+        check_upload(log)
