@@ -692,7 +692,12 @@ test "two reads and an upload can use one file at once" with Peers = twelve_reco
   with_services(() => {
     if each(false, true) { save_eight() }
     commands = [read_command(), read_command(), "--file F C-1"]
-    runs = simulate(only: [], () => tasks.map_index(3, i => run_command(commands[i])))
+    upload_delay = each(0s, 2s, 10s)
+    runs = simulate(only: [], () => tasks.map_index(3, i => {
+      if i == 2 { _ = tasks.sleep(upload_delay) }
+      run_command(commands[i])
+    }))
+
     for run in runs[..2] {
       expect run.exit_code == 0 or run.stderr.contains("another run")
     }

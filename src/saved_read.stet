@@ -112,12 +112,7 @@ pub fn open(path: Path) -> (Writer, Archive) {
     result.0.record_count == result.1.records.size and pager.has_no_long_jump(result.1.records)
   }
 
-  var log = io.open_appender(path, wait: 0s) catch io.Error { reason: :busy, .. } {
-    // If it's only locked by an upload, that's for a moment.
-    _ = open_unless_in_use(path)
-    io.open_appender(path, wait: 5s)
-  }
-
+  var log = open_to_append(path)
   bytes = pages_in(log.file)
   (reading, end) = parse(bytes else []) catch _ {
     fail BadFile { name: path.display(), problem: :damaged }
@@ -133,6 +128,16 @@ pub fn open(path: Path) -> (Writer, Archive) {
 
   Reading { archive, is_finished } = take reading
   (Writer { log, end, record_count: archive.records.size, is_finished }, archive)
+}
+
+fn open_to_append(path: Path) -> io.Appender {
+  io.open_appender(path, wait: 0s) catch io.Error { reason: :busy, .. } {
+    // If it's only locked by an upload, that's for a moment, though another read may get in first.
+    _ = open_unless_in_use(path)
+    io.open_appender(path, wait: 5s) catch io.Error { reason: :busy, .. } {
+      fail BadFile { name: path.display(), problem: :in_use }
+    }
+  }
 }
 
 // Puts the records of `archive` that the file doesn't have yet on disk. If there are none, a

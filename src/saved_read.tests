@@ -1,4 +1,5 @@
 import system { FakeDisk }
+import tasks
 import ./fields { Fields }
 
 with Fs, Disk, FileInfo, FileControl = FakeDisk.new()
@@ -106,4 +107,17 @@ test "a file that's being read into can't be opened again" {
   _held = open("f")
   expect load("f") fails BadFile { name: "f", problem: :in_use }
   expect save_pages([], false) fails BadFile { name: "f", problem: :in_use }
+}
+
+test "a read waits for an upload that's loading the file" {
+  save_pages([2], false)
+  _ = tasks.map_index(2, i => if i == 0 {
+    _loading = open_unless_in_use("f")
+    _ = tasks.sleep(200ms)
+  } else {
+    _ = tasks.sleep(100ms)
+    save_pages([4], true)
+  })
+
+  expect load("f") == reading_of(4, true)
 }
