@@ -66,6 +66,8 @@ None.
 - A FILE with no records is read into from the log's oldest record, whichever device it came from.
 - An empty file, or one that's cut short before its first page, is an unfinished FILE with no
   records, since a run that's stopped as it creates FILE leaves one.
+- A FILE that can't be started or synced as it's opened, as on a full disk, exits with 2. A new one
+  may be left empty.
 - Bytes that are changed or lost in FILE's last page count as a cut, since a power cut can leave
   them so. The next read that has something to save replaces that page.
 - If a resumed read's page repeats any of FILE's records with another event or other fields, the run
