@@ -13,18 +13,22 @@ None.
 4. Every gap between adjacent archived records is reported as an overwritten range, whose size is
    exactly the number of missing sequence numbers. No archived record is reported as overwritten.
 5. The device is never asked faster than it allows, nor again before the wait that it asked for is
-   over, up to a day. If it sends its `Date`, that holds whatever its clock says.
+   over, up to a day, even by a run's next read. If it sends its `Date`, that holds whatever its
+   clock says.
 6. The desk never gets part of a log as if it were the whole, and the technician is told that an
    upload worked only if the desk said so.
 7. However a run is stopped, even in the middle of a write, FILE keeps every page accepted before
    that run's last request, and can be resumed.
 8. What's uploaded from FILE is exactly what its reads accepted, with true counts and gaps, however
-   many runs it took.
+   many runs and reads it took, and whichever of them failed.
 9. An unfinished read only reaches the desk marked as partial.
 10. An unchanged FILE always goes to the same case with the same key and parts. Another case,
     summary or archive has another key.
 11. FILE never holds the token. An upload never changes it, and nor does a run that refuses it, or
     that can't find its last record in the log.
+12. A run that's stopped between two reads leaves FILE as the earlier one left it.
+13. No other run can use FILE from a run's first read to the end of its last, even between them.
+14. If a run's last read fails, nothing is uploaded.
 
 ## Other rules
 - A number that's exactly 32768 from the last full count is taken to be ahead of it.
@@ -74,3 +78,10 @@ None.
   fails, as for any repeat.
 - An upload doesn't keep a read out of FILE. It sends what FILE held when it began.
 - `--interval` is ignored without `--device`.
+- With `--reads`, a FILE that can't be used at the start exits with 2, and no read is made. Whatever
+  goes wrong after that only fails one read, even a full disk or a lost last record.
+- A read begins when it's due, even if its first request then has to wait for the device. One that
+  begins late puts off all the rest, so they never bunch up.
+- `--every` doesn't count time that the technician's machine is asleep, and setting its clock
+  changes nothing.
+- If FILE is moved, removed or replaced between reads, each later read fails.
