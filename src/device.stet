@@ -4,7 +4,7 @@ import tasks
 import web
 import ./archive { Archive, Record }
 import ./fields { Fields }
-import ./pace { Turns }
+import ./pace
 import ./pager { BadPage, Entry, Page, Pager }
 
 pub type Device { api: web.Client, interval: Interval }
@@ -69,7 +69,8 @@ spec fn spans_log(records: [Record], first_page: Page) -> Bool {
 
 // Returns the log up to at least the record that was newest at the first request. It goes on from
 // the records that are `saved`, or starts at the oldest if there are none. After each page, `save`
-// gets the archive so far, and whether the read has reached its end.
+// gets the archive so far, and whether the read has reached its end. The caller provides the
+// turns, since a wait that the device asks for may outlast the read.
 pub fn Device.read_log<E>(self, saved: Archive, save: fn(Archive, Bool) fails E) -> Archive {
   proved require pager.has_no_long_jump(saved.records)
 
@@ -151,8 +152,7 @@ pub fn Device.read_log<E>(self, saved: Archive, save: fn(Archive, Bool) fails E)
     any hand_over(archive, is_finished, _) returned _ { is_finished and archive == result }
   }
 
-  // Every request waits its turn, and there's one turn in each interval.
-  claim before pace.one_turn_in(interval) { interval == @interval }
+  // Every request waits its turn.
   claim before web.Client.send(_, _, _) { last pace.wait_for_turn returned true }
   claim never uses network except [web.Client.send]
 
@@ -169,20 +169,18 @@ pub fn Device.read_log<E>(self, saved: Archive, save: fn(Archive, Bool) fails E)
     after web.Client.send returned _ { rest(@interval) returned true }
   }
 
-  with Turns = pace.one_turn_in(@interval) {
-    var progress = @begin(saved) else {
-      hand_over(saved, true, save)
-      return copy saved
-    }
+  var progress = @begin(saved) else {
+    hand_over(saved, true, save)
+    return copy saved
+  }
 
-    loop {
-      invariant is_all_that_was_read(progress.archive, saved)
+  loop {
+    invariant is_all_that_was_read(progress.archive, saved)
 
-      is_finished = progress.is_done()
-      hand_over(progress.archive, is_finished, save)
-      if is_finished { return progress.archive }
-      progress.add_page(@read_page(progress.cursor()))
-    }
+    is_finished = progress.is_done()
+    hand_over(progress.archive, is_finished, save)
+    if is_finished { return progress.archive }
+    progress.add_page(@read_page(progress.cursor()))
   }
 }
 

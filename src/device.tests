@@ -5,6 +5,7 @@ import test_peers { Step, response_steps, with_peers }
 import time
 import ./archive { Gap, Record }
 import ./fake_flash { Flash, damaged_page, event_of }
+import ./pace { Turns }
 import ./report
 
 with fake_net, Http = client.new_pool(quiet: true)
@@ -43,10 +44,12 @@ fn read_from(
 
 fn archive_and_saves(interval: Interval, saved: Archive) -> (Archive?, List<Save>) {
   var saves = List<Save>()
-  whole: Archive? = at("http://device:80", interval).read_log(saved, (archive, is_finished) => {
-    saves.push(Save { records: archive.records.size, is_finished })
-  }) catch _ {
-    none
+  whole: Archive? = with Turns = pace.one_turn_in(interval) {
+    at("http://device:80", interval).read_log(saved, (archive, is_finished) => {
+      saves.push(Save { records: archive.records.size, is_finished })
+    }) catch _ {
+      none
+    }
   }
 
   (whole, saves)

@@ -12,6 +12,7 @@ import system
 import ./archive { Archive, Reading }
 import ./desk { Desk }
 import ./device { Device }
+import ./pace { Turns }
 import ./report
 import ./saved_read
 
@@ -111,7 +112,11 @@ fn holdings(path: Path, record_count: Int) -> LogLine {
 }
 
 fn run(options: Options) {
+  // The whole run keeps one pace, with one turn in each interval.
   claim before Device.read_log(source, _, _) { source.is_paced_at(options.interval) }
+  claim before pace.one_turn_in(interval) { interval == options.interval }
+  claim pace.one_turn_in.calls.size <= 1
+
   claim before Desk.upload(_, case_id, uploaded, key_source) {
     options.case_id is some(named)
       and case_id == named
@@ -148,11 +153,13 @@ fn run(options: Options) {
     fail Failure { trouble: :bad_setting, cause: "{e}" }
   }
 
-  reading = match (source, options.file?.path()) {
-    (some(device), none) => Reading { archive: read_whole(device), is_finished: true }
-    (some(device), some(path)) => Reading { archive: read_into(path, device), is_finished: true }
-    (none, some(path)) => load(path, options.partial)
-    (none, none) => panic("the options name a device or a file")
+  reading = with Turns = pace.one_turn_in(options.interval) {
+    match (source, options.file?.path()) {
+      (some(device), none) => Reading { archive: read_whole(device), is_finished: true }
+      (some(device), some(path)) => Reading { archive: read_into(path, device), is_finished: true }
+      (none, some(path)) => load(path, options.partial)
+      (none, none) => panic("the options name a device or a file")
+    }
   }
 
   (some(case_id), some(destination)) = (options.case_id, support)
