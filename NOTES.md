@@ -84,4 +84,5 @@ None.
   begins late puts off all the rest, so they never bunch up.
 - `--every` doesn't count time that the technician's machine is asleep, and setting its clock
   changes nothing.
-- If FILE is moved, removed or replaced between reads, each later read fails.
+- If FILE is moved, removed or replaced between reads, each later read fails. That can also happen
+  if the disk fails again while a failed write is being undone. A new run can then resume FILE.

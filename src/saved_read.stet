@@ -140,6 +140,22 @@ fn open_to_append(path: Path) -> io.Appender {
   }
 }
 
+// Readies the file for another read, however the last one ended. `held` is what the file was last
+// known to hold. It's loaded again if a read has added to that and then failed.
+pub fn Writer.refresh(edit self, edit held: Archive) {
+  // After a failed write, the log takes nothing more until it's cut back. Otherwise there's nothing
+  // to cut, but this still fails if the file has been moved or removed.
+  @log.cut_to(@log.synced_size)
+  @log.sync()
+  if held.records.size == @record_count { return }
+
+  damaged = BadFile { name: @log.file.name, problem: :damaged }
+  bytes = pages_in(@log.file) else fail damaged
+  (reading, end) = parse(bytes) catch _ { fail damaged }
+  if end != @end or reading.archive.records.size != @record_count { fail damaged }
+  held = reading.archive
+}
+
 // Puts the records of `archive` that the file doesn't have yet on disk. If there are none, a
 // finished file stays finished.
 pub fn Writer.save(edit self, archive: Archive, is_finished: Bool) {

@@ -121,3 +121,60 @@ test "a read waits for an upload that's loading the file" {
 
   expect load("f") == reading_of(4, true)
 }
+
+test "a later read goes on from the pages of one that failed" {
+  var (writer, held) = open("f")
+  writer.save(archive_of(2), false)
+  bytes = io.read("f")
+  writer.refresh(edit held)
+  expect held == archive_of(2) and io.read("f") == bytes
+}
+
+test "a later read can save again, after a write fails and even its cleanup does" {
+  save_pages([2], true)
+  is_torn = each(false, true)
+  if is_torn {
+    save_pages([3], true)
+    Fs.files["f"].truncate(Fs.files["f"].size - 1)
+    Disk.restart(0)
+  }
+
+  var (writer, held) = open("f"), size = 2
+  faults: List<Int> = [each(0..8), each(0..3)]
+  Fs.failing_changes = faults
+  for next in [4, 400] {
+    writer.save(archive_of(next), false) catch _ { break }
+    size = next
+  }
+
+  Fs.failing_changes = []
+  if is_torn and faults == [1, 1] {
+    // The library's cleanup stops with a byte added, which it then takes for someone else's change.
+    // Only opening the file again gets past that, and a run mustn't let go of its lock.
+    expect writer.refresh(edit held) fails io.Error { reason: :changed, .. }
+    _ = take writer
+    (writer, held) = open("f")
+  }
+
+  writer.refresh(edit held)
+  expect held == archive_of(size)
+
+  writer.save(archive_of(401), true)
+  _ = take writer
+  Disk.restart(each(0..4))
+  expect load("f") == reading_of(401, true)
+}
+
+test "a later read fails if the file has been moved or removed" {
+  var (writer, held) = open("f")
+  if each(false, true) { io.rename("f", "g") } else { io.remove("f") }
+  expect writer.refresh(edit held) fails io.Error { reason: :changed, .. }
+}
+
+test "a later read doesn't go on from pages that have been damaged since they were saved" {
+  var (writer, held) = open("f")
+  for size in [2, 4] { writer.save(archive_of(size), false) }
+  at = each(0, 60, io.read("f").size - 1)
+  Fs.files["f"][at] ^= 1
+  expect writer.refresh(edit held) fails BadFile { .. }
+}
