@@ -1,5 +1,6 @@
 // flashpager --device URL [--file FILE] [--interval DURATION] CASE
 // flashpager --device URL --file FILE [--interval DURATION]
+// flashpager --device URL --file FILE [--interval DURATION] --reads N --every DURATION [CASE]
 // flashpager --file FILE [--partial] CASE
 //
 // Reads a device's flash log, and uploads it to a support case, at once or by way of a file.
@@ -9,6 +10,7 @@ import error
 import io
 import settings
 import system
+import tasks
 import ./archive { Archive, Reading }
 import ./desk { Desk }
 import ./device { Device }
@@ -18,23 +20,30 @@ import ./saved_read
 
 // Uploads a device's flash log to a support case, or saves it to upload later.
 data Options {
-  case_id: CaseId?,                   // the support case to upload to
-  device: cli.Setting?,               // the address of the device to read
-  file: cli.File?,                    // where the read is kept, to be resumed or uploaded
-  partial: Bool,                      // upload FILE even if its read is unfinished
+  case_id: CaseId?,  // the support case to upload to
+  device: cli.Setting?,  // the address of the device to read
+  file: cli.File?,  // where the read is kept, to be resumed or uploaded
+  partial: Bool,  // upload FILE even if its read is unfinished
   interval: device.Interval = 500ms,  // the least time between two requests to the device
+  reads: ReadCount?,  // how many reads to make into FILE, from 1 to 10,000
+  period: device.Interval?,  // the time from the start of one read to the start of the next
 }
   where not partial or device is none, "--partial can't be used with --device",
     not partial or (file is not none and case_id is not none), "--partial needs --file and CASE",
+    reads is none or period is not none, "--reads needs --every",
+    period is none or reads is not none, "--every needs --reads",
     file is not none or device is not none, "--file or --device is needed",
+    reads is none or device is not none, "--reads and --every need --device",
+    reads is none or file is not none, "--reads and --every need --file",
     file is not none or case_id is not none, "--file or CASE is needed",
     device is not none or case_id is not none, "--device or CASE is needed"
 
 Options is cli.Cli {
-  case_id as "CASE", device as "--device URL", file as "--file FILE"
+  case_id as "CASE", device as "--device URL", file as "--file FILE", period as "--every"
 }
 
 type CaseId = Text where not it.is_blank(), "can't be blank"
+type ReadCount = Int where 1 <= it <= 10_000
 
 // The ways that a run can fail.
 table Trouble | exit_code: u8 | message: LogLine {
@@ -47,6 +56,11 @@ table Trouble | exit_code: u8 | message: LogLine {
 }
 
 type Failure { trouble: Trouble, cause: LogLine }
+
+// Prints the message, and returns the exit code.
+fn Failure.report(self) -> u8 {
+  io.report(@trouble.exit_code, "flashpager: {@trouble.message}: {@cause}")
+}
 
 // Returns the device if there's one to read, and the desk if there's a case to upload to.
 fn connect(options: Options) -> (Device?, Desk?) {
@@ -73,7 +87,13 @@ claim before Desk.upload(_, _, uploaded, _) {
 
 // Those two are all that the program does on the network, and these are all that it does to files.
 claim never uses network except [Device.read_log, Desk.upload]
-claim never uses files except [saved_read.load, saved_read.open, saved_read.Writer.save]
+
+claim never uses files except [
+  saved_read.load,
+  saved_read.open,
+  saved_read.Writer.refresh,
+  saved_read.Writer.save,
+]
 
 fn read_whole(source: Device) -> Archive {
   source.read_log(Archive.new(), (_, _) => {}) catch e {
@@ -81,7 +101,9 @@ fn read_whole(source: Device) -> Archive {
   }
 }
 
-fn read_into(path: Path, source: Device) -> Archive {
+// Makes that many reads, each `period` after the one before began, and holds the file throughout.
+// The last read's outcome is the caller's to report, and the others' are printed here.
+fn read_into(path: Path, source: Device, reads: ReadCount, period: Duration) -> Archive {
   // The read goes on from just what the file holds.
   claim before Device.read_log(_, from, _) {
     any saved_read.open returned opened { opened.1 == from }
@@ -91,9 +113,34 @@ fn read_into(path: Path, source: Device) -> Archive {
     fail Failure { trouble: :bad_setting, cause: "{e}" }
   }
 
-  source.read_log(saved, (archive, is_finished) => file.save(archive, is_finished)) catch e {
-    fail Failure { trouble: :stopped, cause: "{e}. {holdings(path, file.record_count)}" }
+  for number in 1..=reads {
+    next_due = Clock.monotonic() + period
+    {
+      if number > 1 { file.refresh(edit saved) }
+      whole = source.read_log(saved, (archive, is_finished) => file.save(archive, is_finished))
+      reading = Reading { archive: whole, is_finished: true }
+      if number < reads { print_saved(reading) }
+      saved = take reading.archive
+    } catch e {
+      failure = Failure { trouble: :stopped, cause: "{e}. {holdings(path, file.record_count)}" }
+      if number == reads { fail failure }
+      _ = failure.report()
+    }
+
+    if number < reads { wait_until(next_due) }
   }
+
+  saved
+}
+
+fn wait_until(due: MonotonicTime) {
+  :woke = tasks.sleep(max(due - Clock.monotonic(), 0s)) else panic("nothing cancels a run")
+}
+
+// The line is flushed, as the run may go on for hours, and then be killed.
+fn print_saved(reading: Reading) {
+  Console.print(report.receipt("Saved", report.summarize(reading)))
+  _ = Stdout.flush()
 }
 
 fn load(path: Path, allows_partial: Bool) -> Reading {
@@ -156,14 +203,17 @@ fn run(options: Options) {
   reading = with Turns = pace.one_turn_in(options.interval) {
     match (source, options.file?.path()) {
       (some(device), none) => Reading { archive: read_whole(device), is_finished: true }
-      (some(device), some(path)) => Reading { archive: read_into(path, device), is_finished: true }
+      (some(device), some(path)) => Reading {
+        archive: read_into(path, device, options.reads else 1, options.period else 0s),
+        is_finished: true,
+      }
       (none, some(path)) => load(path, options.partial)
       (none, none) => panic("the options name a device or a file")
     }
   }
 
-  (some(case_id), some(destination)) = (options.case_id, support)
-    else return Console.print(report.receipt("Saved", report.summarize(reading)))
+  if options.case_id is none or options.reads is not none { print_saved(reading) }
+  (some(case_id), some(destination)) = (options.case_id, support) else return
 
   key_source: desk.KeySource = if options.file is none { :random } else { :contents }
   destination.upload(case_id, reading, key_source) catch e {
@@ -182,10 +232,7 @@ fn main() -> u8 {
   }
 
   options = cli.read<Options>("flashpager") catch e { return cli.report(e) }
-  run(options) catch failure {
-    trouble = failure.trouble
-    return io.report(trouble.exit_code, "flashpager: {trouble.message}: {failure.cause}")
-  }
+  run(options) catch failure { return failure.report() }
 
   0
 }

@@ -455,6 +455,22 @@ test "a wrong mix of options, or a file that can't be used, exits with 2 before 
     ("--device URL", "CASE"),
     ("C-1", "--device"),
     ("DESK_TOKEN= --device URL --file pump4.log C-1", "DESK_TOKEN"),
+    ("--device URL --file pump4.log --reads 48", "needs --every"),
+    ("--device URL --file pump4.log --every 15m", "needs --reads"),
+    ("--device URL --reads 48 --every 15m C-1", "need --file"),
+    ("--device URL --reads 48 --every 15m", "need --file"),
+    ("--file pump4.log --reads 48 --every 15m C-1", "need --device"),
+    ("--file pump4.log --reads 48 --every 15m --partial C-1", "need --device"),
+    (
+      "--device URL --file pump4.log --reads {each("0", "-1", "10001", "1.5", "x")} --every 1s",
+      "--reads",
+    ),
+    (
+      "--device URL --file pump4.log --reads 2 --every {each("0s", "-1s", "8785h", "15")}",
+      "--every",
+    ),
+    ("--device URL --file notes.txt --reads 2 --every 1s", "notes.txt"),
+    ("DESK_TOKEN= --device URL --file pump4.log --reads 2 --every 1s C-1", "DESK_TOKEN"),
   )
   notes = "Pump 4 trips at night.\nCall back on Monday.\n"
   with_services(() => {
@@ -705,5 +721,104 @@ test "two reads and an upload can use one file at once" with Peers = twelve_reco
     expect runs[..2].any(run => run.exit_code == 0)
     for _, upload in Peers.uploads { expect upload.archive == lines_for(65_530, 65_542) }
     expect upload_as_it_is() == (12, false)
+  })
+}
+
+fn repeated(rest: Str) -> Text { read_command("--interval 10ms {rest}") }
+
+fn receipts(verb: Str, sizes: [Int]) -> Text {
+  sizes.map(size => "{verb} {size} records, with no gaps.\n").join("")
+}
+
+// Makes three reads, 2 s apart, and then an upload. `after_read` is called halfway through each
+// wait, with the number of reads so far.
+fn read_three_times(after_read: fn(Int)) -> CommandResult {
+  process = start_command(repeated("--reads 3 --every 2s C-1"))
+  for number in 1..=2 {
+    _ = tasks.sleep(if number == 1 { 1s } else { 2s })
+    after_read(number)
+  }
+
+  exit_code = process.wait_for_exit(2s) else panic("it doesn't wait after the last read")
+  CommandResult { exit_code, stdout: process.stdout(), stderr: process.stderr() }
+}
+
+// Expects that the requests came in bursts, which began at about these times after `start`.
+fn expect_bursts(start: Moment, seconds: [Int]) {
+  var starts = List<Duration>()
+  for i, at in Peers.device_calls {
+    if i == 0 or at - Peers.device_calls[i - 1] > 500ms { starts.push(at - start) }
+  }
+
+  expect starts.size == seconds.size
+  for i, second in seconds { expect 1s * second <= starts[i] <= 1s * second + 200ms }
+}
+
+test "repeated reads keep a file up to date, and it's then uploaded once"
+    with Peers = twelve_records() {
+  with_services(() => {
+    start = Clock.now()
+    run = read_three_times(_ => Peers.flash.write(10))
+    expect run
+      == CommandResult { stdout: receipts("Saved", [12, 22, 32]) + receipts("Uploaded", [32]) }
+    expect_bursts(start, [0, 2, 4])
+    expect Peers.upload_tries == 1 and last_upload().archive == lines_for(65_530, 65_562)
+
+    expect run_command("--file F C-1").exit_code == 0
+    expect Peers.upload_tries == 2 and Peers.uploads.size == 1
+  })
+}
+
+test "a read that fails is reported, and the next is still made" with Peers = twelve_records() {
+  with_services(() => {
+    run = read_three_times(number => {
+      Peers.flash.write(5)
+      if number == 1 { Peers.device_replies.push(FakeResponse { status: 404 }) }
+    })
+
+    expect run.exit_code == 0
+    expect run.stdout == receipts("Saved", [12, 22]) + receipts("Uploaded", [22])
+    expect run.stderr.lines().size == 1 and run.stderr.contains(`"F" holds 12 records`)
+    expect last_upload().archive == lines_for(65_530, 65_552)
+  })
+}
+
+test "if the last read fails, nothing is uploaded" with Peers = twelve_records() {
+  with_services(() => {
+    run = read_three_times(number => Peers.flash.write(if number == 1 { 10 } else { 12 }))
+    expect run.exit_code == 1 and run.stdout == receipts("Saved", [12, 22])
+    expect run.stderr.lines().size == 1 and run.stderr.contains("read into a new file")
+    expect Peers.upload_tries == 0
+    expect run_command("--file F C-1") == printed("Uploaded 22 records, with no gaps.")
+  })
+}
+
+test "a run holds its file between reads, and leaves it as it was if it's stopped then"
+    with Peers = twelve_records() {
+  with_services(() => {
+    reader = start_command("DESK_URL= DESK_TOKEN= {repeated("--reads 2 --every 1h")}")
+    expect becomes_true(2s, () => reader.stdout() == receipts("Saved", [12]))
+    saved = read_file_bytes("F")
+    Peers.flash.write(3)
+    for command in ["--file F C-1", read_command()] {
+      run = run_command(command)
+      expect run.exit_code == 2 and run.stderr.contains(`"F": another run is reading into it`)
+    }
+
+    if each(true, false) { reader.signal(each(:kill, :int, :term)) } else { power_loss() }
+    expect reader.wait_for_exit(1s) is not none and read_file_bytes("F") == saved
+    expect run_command("--file F C-1") == printed("Uploaded 12 records, with no gaps.")
+  })
+}
+
+test "each read has one receipt, with or without a case" with Peers = twelve_records() {
+  with_services(() => {
+    reads = each(1, 2)
+    saved = receipts("Saved", List.filled(reads, 12))
+    expect run_command(repeated("--reads {reads} --every 1s")) == CommandResult { stdout: saved }
+
+    Peers.desk_replies.push(FakeResponse { status: 413 })
+    run = run_command(repeated("--reads {reads} --every 1s C-1"))
+    expect run.exit_code == 3 and run.stdout == saved and Peers.upload_tries == 1
   })
 }
