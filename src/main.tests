@@ -3,8 +3,8 @@ import json
 import multipart
 import tasks
 import server/scenarios {
-  CommandResult, FakeResponse, PeerRequest, Peers, becomes_true, power_loss, set_disk_fault,
-  peer_address, read_file_bytes, run_command, set_peer, start_command, write_file,
+  CommandResult, DiskFault, main_host, FakeResponse, PeerRequest, Peers, becomes_true, power_loss,
+  set_disk_fault, peer_address, read_file_bytes, run_command, set_peer, start_command, write_file,
 }
 import ./fake_flash { Flash, damaged_page, event_of }
 
@@ -17,7 +17,8 @@ shared type Services {
   flash: Flash = Flash { oldest: 65_533, size: 5, page_size: 2, overlap: 1, writes: [4] },
   device_replies: List<FakeResponse> = [],  // for the next requests in turn, in place of the flash
   device_calls: List<Moment> = [],
-  outage: (Int, FakeResponse)? = none,  // a cursor, and the reply that it always gets
+  outage: (Int, FakeResponse)? = none,          // a cursor, and the reply that it always gets
+  odd_replies: Map<Int, FakeResponse> = Map(),  // by the request's number, counting from 1
   latest_cursor: Int? = none,
   uploads: Map<Text, Upload> = Map(),     // by idempotency key
   desk_replies: List<FakeResponse> = [],  // for the next uploads in turn. Each later one gets a 201
@@ -30,6 +31,7 @@ Services is Peers {
       expect request.route == ["GET", "log"] and request.header("authorization") is none
       @device_calls.push(request.at)
       if not @device_replies.is_empty() { return @device_replies.remove(0) }
+      if @odd_replies.get(@device_calls.size) is some(reply) { return copy reply }
 
       after = request.query.get("after")?.to_int()
       if after is not none { @latest_cursor = after }
@@ -820,5 +822,151 @@ test "each read has one receipt, with or without a case" with Peers = twelve_rec
     Peers.desk_replies.push(FakeResponse { status: 413 })
     run = run_command(repeated("--reads {reads} --every 1s C-1"))
     expect run.exit_code == 3 and run.stdout == saved and Peers.upload_tries == 1
+  })
+}
+
+test "a slow read is followed at once, and the rest are neither skipped nor bunched up"
+    with Peers = twelve_records() {
+  with_services(() => {
+    Peers.odd_replies[2] = FakeResponse { status: 404, delay_ms: 7000 }
+    start = Clock.now()
+    expect run_command(repeated("--reads 4 --every 2s")).stdout == receipts("Saved", [12, 12, 12])
+    expect_bursts(start, [0, 7, 9, 11])
+  })
+}
+
+test "a wait that the device asks for at the end of one read holds for the next"
+    with Peers = Services { flash: Flash { oldest: 0, size: 0 } } {
+  with_services(() => {
+    Peers.odd_replies[1] = FakeResponse {
+      status: each(200, 404),
+      headers: [("retry-after", "60")],
+      body: `{"newest":null,"records":[]}`,
+    }
+
+    start = Clock.now()
+    expect run_command(repeated("--reads 2 --every 2s")).exit_code == 0
+    expect_bursts(start, [0, 60])
+  })
+}
+
+test "--interval holds between reads, however often they're due" with Peers = twelve_records() {
+  with_services(() => {
+    expect run_command(read_command("--interval 3s --reads 3 --every 1ms")).exit_code == 0
+    calls = copy Peers.device_calls
+    for i in 1..calls.size { expect calls[i] - calls[i - 1] >= 3s }
+  })
+}
+
+test "the pages of a read that failed are kept, though the log has lost them by the next"
+    with Peers = twelve_records() {
+  with_services(() => {
+    Peers.odd_replies[4] = FakeResponse { status: 404 }
+    run = read_three_times(number => {
+      expect run_command("--file F --partial C-1").exit_code == 2
+      if number == 1 { Peers.flash.write(7) }
+    })
+
+    expect run.exit_code == 0 and run.stderr.contains(`"F" holds 8 records`)
+    expect run.stdout == receipts("Saved", [19, 19]) + receipts("Uploaded", [19])
+    expect last_upload().archive == lines_for(65_530, 65_549)
+  })
+}
+
+test "a disk that fails for one read can be written to by the next" with Peers = twelve_records() {
+  with_services(() => {
+    fault = each(DiskFault.full, :error, :error_after(1))
+    run = read_three_times(number => {
+      Peers.flash.write(5)
+      set_disk_fault(if number == 1 { fault } else { :ok })
+    })
+
+    expect run.stdout == receipts("Saved", [12, 22]) + receipts("Uploaded", [22])
+    expect run.exit_code == 0 and run.stderr.contains(`"F" holds 12 records`)
+    power_loss()
+    expect upload_as_it_is() == (22, false)
+  })
+}
+
+test "a file that's removed between reads isn't called saved" with Peers = twelve_records() {
+  with_services(() => {
+    run = read_three_times(number => if number == 1 {
+      main_host().edit_disk(disk => _ = disk.files.swap_remove("F"))
+    })
+
+    expect run.exit_code == 1 and run.stdout == receipts("Saved", [12]) and Peers.upload_tries == 0
+  })
+}
+
+test "a run lets go of its file before it uploads" with Peers = twelve_records() {
+  with_services(() => {
+    Peers.desk_replies.push(FakeResponse { status: 201, delay_ms: 30_000 })
+    uploader = start_command(repeated("--reads 2 --every 1s C-1"))
+    expect becomes_true(5s, () => Peers.upload_tries == 1)
+    expect uploader.stdout() == receipts("Saved", [12, 12])
+    expect save() == printed("Saved 12 records, with no gaps.")
+    expect uploader.wait_for_exit(1m) == 0
+  })
+}
+
+type Few = Int where 1 <= it <= 6
+type RequestNumber = Int where 1 <= it <= 30
+
+test "the desk gets just what all the reads accepted, whenever the device writes or fails" (
+  reads: Few,
+  page_size: Few,
+  writes: List<Few?>,
+  failures: List<RequestNumber>,
+) with Peers = twelve_records() {
+  with_services(() => {
+    Peers.flash = Flash { ..Peers.flash, page_size, writes: writes.map(count => count else 0) }
+    for number in failures { Peers.odd_replies[number] = FakeResponse { status: 404 } }
+
+    run = run_command(repeated("--reads {reads} --every 15m C-1"))
+    expect run.stdout.count("Saved") + run.stderr.lines().size == reads
+    is_record_lost = run.stderr.contains("read into a new file")
+    has_last_read_failed = is_record_lost or failures.has(Peers.device_calls.size)
+    expect run.exit_code == if has_last_read_failed { 1 } else { 0 }
+    expect Peers.upload_tries == if has_last_read_failed { 0 } else { 1 }
+
+    // The file holds the same, or the desk would now have a second upload.
+    expect run_command("--file F --partial C-1").exit_code == 0 and Peers.uploads.size == 1
+    served = Set.of(Peers.flash.served).keys().sorted()
+    size = last_upload().archive.lines().size
+    expect last_upload().archive == served[..size].map(at => lines_for(at, at + 1)).join("")
+    if is_record_lost {
+      expect served[size - 1] < Peers.flash.oldest
+    } else {
+      expect size == served.size
+    }
+
+    if not has_last_read_failed { expect_faithful(last_upload()) }
+  })
+}
+
+test "however repeated reads are stopped or fail, what they called saved is on disk"
+    with Peers = Services {
+      flash: Flash { oldest: 65_530, size: 6, room: 9, writes: [0, 0, 5, 0, 0, 4] },
+    } {
+  set_time_limit(120s)
+  with_services(() => {
+    run = simulate(() => run_command(repeated("--reads 3 --every 1m C-1")))
+    power_loss()
+    expect Peers.uploads.size <= 1
+    expect Peers.uploads.is_empty()
+      or last_upload().archive == lines_for(65_530, 65_530 + archived_lines().size)
+    if run.exit_code is 1 | 2 { expect Peers.uploads.is_empty() }
+    if run.exit_code == 0 {
+      expect Peers.uploads.size == 1
+      expect run_command("--file F C-1").exit_code == 0 and Peers.uploads.size == 1
+    }
+
+    if run.stdout.lines().last() is some(receipt) {
+      size = receipt.words().get(1)?.to_int() else panic("a receipt has a count")
+      expect upload_as_it_is().0 >= size
+    }
+
+    Peers.flash.writes = []
+    expect save().exit_code == 0 and upload_as_it_is() == (Peers.flash.size, false)
   })
 }
