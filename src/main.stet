@@ -74,12 +74,15 @@ fn connect(options: Options) -> (Device?, Desk?) {
   (source, if options.case_id is none { none } else { desk.from_env() })
 }
 
-// What's uploaded is the archive of a read that finished, or else just what a file holds, with its
-// own mark. It's only uploaded once.
+// What's uploaded is the archive of the last read, which finished, or else just what a file holds,
+// with its own mark. It's only uploaded once.
 claim before Desk.upload(_, _, uploaded, _) {
   not Desk.upload called
     and if Device.read_log called {
-      uploaded.is_finished and any Device.read_log returned whole { whole == uploaded.archive }
+      uploaded.is_finished
+        and read_into never failed
+        and last Device.read_log returned whole
+        and whole == uploaded.archive
     } else {
       any saved_read.load returned loaded { loaded == uploaded }
     }
@@ -104,9 +107,35 @@ fn read_whole(source: Device) -> Archive {
 // Makes that many reads, each `period` after the one before began, and holds the file throughout.
 // The last read's outcome is the caller's to report, and the others' are printed here.
 fn read_into(path: Path, source: Device, reads: ReadCount, period: Duration) -> Archive {
-  // The read goes on from just what the file holds.
+  // Each read goes on from just what the file holds.
+  claim saved_read.open.calls.size <= 1
   claim before Device.read_log(_, from, _) {
-    any saved_read.open returned opened { opened.1 == from }
+    if wait_until called {
+      last saved_read.Writer.refresh(_, held) returned _ and held == from
+    } else {
+      any saved_read.open returned opened { opened.1 == from }
+    }
+  }
+
+  // Once the file is open, no read is skipped, whichever fail. There's no wait after the last.
+  claim saved_read.open failed _
+    or (wait_until.calls.size == reads - 1 and saved_read.Writer.refresh.calls.size == reads - 1)
+  claim before saved_read.Writer.refresh(_, _) {
+    after Device.read_log returned _ { wait_until returned _ }
+  }
+
+  // It only succeeds if the last read does, and no record of an earlier one is lost or changed.
+  claim if succeeds {
+    last Device.read_log returned whole
+      and whole == result
+      and (after wait_until returned _ { Device.read_log returned _ })
+      and (every Device.read_log returned earlier { result.records.starts_with(earlier.records) })
+      and every saved_read.open returned opened { result.records.starts_with(opened.1.records) }
+  }
+
+  // A receipt is only for a read that has just finished.
+  claim before print_saved(reading) {
+    last Device.read_log returned whole and reading == Reading { archive: whole, is_finished: true }
   }
 
   var (file, saved) = saved_read.open(path) catch e {
@@ -114,6 +143,14 @@ fn read_into(path: Path, source: Device, reads: ReadCount, period: Duration) -> 
   }
 
   for number in 1..=reads {
+    invariant wait_until.calls.size == number - 1
+    invariant saved_read.Writer.refresh.calls.size == max(number - 2, 0)
+    invariant every saved_read.open returned opened {
+      saved.records.starts_with(opened.1.records) and (number > 1 or saved == opened.1)
+    }
+
+    invariant every Device.read_log returned earlier { saved.records.starts_with(earlier.records) }
+
     next_due = Clock.monotonic() + period
     {
       if number > 1 { file.refresh(edit saved) }
@@ -171,12 +208,17 @@ fn run(options: Options) {
       and (key_source is :contents) == (options.file is not none)
   }
 
-  // An upload is only reported after it's done, and with that archive's own figures.
+  claim before read_into(_, _, reads, period) {
+    reads == (options.reads else 1) and period == (options.period else 0s)
+  }
+
+  // A read or an upload is only reported after it's done, and with that archive's own figures.
   claim before report.receipt(verb, summary) {
-    if options.case_id is none {
-      verb == "Saved" and any read_into returned saved {
-        summary == report.summarize(Reading { archive: saved, is_finished: true })
-      }
+    if verb == "Saved" {
+      (options.case_id is none or options.reads is not none)
+        and saved_read.open returned _
+        and last Device.read_log returned saved
+        and summary == report.summarize(Reading { archive: saved, is_finished: true })
     } else {
       any Desk.upload(_, _, uploaded, _) returned _ { summary == report.summarize(uploaded) }
     }
@@ -192,7 +234,9 @@ fn run(options: Options) {
 
   // A run without a device never changes a file.
   claim if options.device is none {
-    saved_read.open never called and saved_read.Writer.save never called
+    saved_read.open never called
+      and saved_read.Writer.refresh never called
+      and saved_read.Writer.save never called
   }
 
   // The desk's settings are checked first, so that a mistake in them doesn't waste a long read.

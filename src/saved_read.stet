@@ -143,6 +143,15 @@ fn open_to_append(path: Path) -> io.Appender {
 // Readies the file for another read, however the last one ended. `held` is what the file was last
 // known to hold. It's loaded again if a read has added to that and then failed.
 pub fn Writer.refresh(edit self, edit held: Archive) {
+  proved require pager.has_no_long_jump(held.records)
+  claim pager.has_no_long_jump(held.records)
+
+  // Nothing that was known is lost, and nothing is added to the file.
+  claim held.records.starts_with(old held.records) and @record_count == old @record_count
+  claim if succeeds { held.records.size == @record_count }
+  claim held == old held or any parse returned parsed { parsed.0.archive == held }
+  claim io.Appender.add never called
+
   // After a failed write, the log takes nothing more until it's cut back. Otherwise there's nothing
   // to cut, but this still fails if the file has been moved or removed.
   @log.cut_to(@log.synced_size)
@@ -152,7 +161,11 @@ pub fn Writer.refresh(edit self, edit held: Archive) {
   damaged = BadFile { name: @log.file.name, problem: :damaged }
   bytes = pages_in(@log.file) else fail damaged
   (reading, end) = parse(bytes) catch _ { fail damaged }
-  if end != @end or reading.archive.records.size != @record_count { fail damaged }
+  records = reading.archive.records
+  if end != @end or records.size != @record_count or not records.starts_with(held.records) {
+    fail damaged
+  }
+
   held = reading.archive
 }
 
