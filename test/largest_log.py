@@ -2,12 +2,14 @@
 # Runs the built program over real sockets on the largest log that 16 bits can number, and reads its
 # upload with Python's own form parser. One small server stands in for the device and the desk.
 # Then it reads that log into a file, through a write that fails and a kill, and uploads the file.
+# Last, it keeps a file up to date with repeated reads.
 import email
 import email.policy
 import http.server
 import json
 import os
 import resource
+import select
 import subprocess
 import tempfile
 import threading
@@ -147,3 +149,35 @@ for step in [1, 2]:
         assert run([*read, *file], check=True).stdout.startswith(f"Saved {len(log):,} records")
         run([program, *file, "C-1042"], check=True)
         check_upload(log)
+
+
+def turn_over_to(oldest):
+    global log, positions
+    log = range(oldest, oldest + LAP)
+    positions = {count % LAP: position for position, count in enumerate(log)}
+
+
+def receipt(verb, size):
+    return f"{verb} {size:,} records, with no gaps.\n"
+
+
+with tempfile.TemporaryDirectory() as folder:
+    file = ["--file", f"{folder}/read"]
+
+    # The receipt comes through a pipe while the run waits, and it holds the file until it's killed.
+    turn_over_to(OLDEST)
+    overnight = [*read, *file, "--reads", "10000", "--every", "1h"]
+    with subprocess.Popen(overnight, stdout=subprocess.PIPE, text=True) as reader:
+        try:
+            assert select.select([reader.stdout], [], [], 60)[0]
+            assert reader.stdout.readline() == receipt("Saved", LAP)
+            assert run([program, *file, "C-1042"]).returncode == 2
+        finally:
+            reader.kill()
+
+    # Only the file's last record is left in the log.
+    turn_over_to(OLDEST + LAP - 1)
+    size = 2 * LAP - 1
+    done = run([*read, *file, "--reads", "3", "--every", "100ms", "C-1042"], check=True)
+    assert done.stdout == 3 * receipt("Saved", size) + receipt("Uploaded", size), done
+    check_upload(range(OLDEST, OLDEST + size))
