@@ -61,7 +61,8 @@ None.
 - The device's `Retry-After` is obeyed whatever the status, even with a good page, and the interval
   follows it. A wait of over 10 s is announced. A 429 gets at least a second.
 - A desk that asks for minutes of waiting ends the run.
-- If the receipt can't be printed, the exit code is 101, though the desk has the upload.
+- If a receipt can't be printed, the run goes on, and the exit code is 101 even if the desk has the
+  upload. But a closed pipe ends the run at the next receipt, with 141.
 - The log is held in memory. Without `--file` it's never saved, so after a failure the next run
   reads it again, and files a new upload.
 - A FILE's key comes from the case, the summary and the archive alone. So two files that hold the
