@@ -25,7 +25,7 @@ data Options {
   file: cli.File?,  // where the read is kept, to be resumed or uploaded
   partial: Bool,  // upload FILE even if its read is unfinished
   interval: device.Interval = 500ms,  // the least time between two requests to the device
-  reads: ReadCount?,  // how many reads to make into FILE, from 1 to 10,000
+  reads: ReadCount?,  // how many reads to make into FILE
   period: device.Interval?,  // the time from the start of one read to the start of the next
 }
   where not partial or device is none, "--partial can't be used with --device",
@@ -122,6 +122,10 @@ fn read_into(path: Path, source: Device, reads: ReadCount, period: Duration) -> 
     or (wait_until.calls.size == reads - 1 and saved_read.Writer.refresh.calls.size == reads - 1)
   claim before saved_read.Writer.refresh(_, _) {
     after Device.read_log returned _ { wait_until returned _ }
+  }
+
+  claim before wait_until(_) {
+    Device.read_log called and after saved_read.Writer.refresh returned _ { Device.read_log called }
   }
 
   // It only succeeds if the last read does, and no record of an earlier one is lost or changed.
