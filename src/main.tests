@@ -1,6 +1,8 @@
 // These tests run the real main against a fake device and a fake desk, on a simulated network.
+import file_details
 import json
 import multipart
+import system { FileTime }
 import tasks
 import server/scenarios {
   CommandResult, DiskFault, main_host, FakeResponse, PeerRequest, Peers, becomes_true, power_loss,
@@ -888,13 +890,88 @@ test "a disk that fails for one read can be written to by the next" with Peers =
   })
 }
 
-test "a file that's removed between reads isn't called saved" with Peers = twelve_records() {
+// Changes F in place, as `cp` does, or removes it.
+fn overwrite(contents: List<u8>?) {
+  main_host().edit_disk(disk => match contents {
+    some(bytes) => disk.files["F"] = copy bytes
+    none => _ = disk.files.swap_remove("F")
+  })
+}
+
+fn touch() {
+  now = FileTime.of(Clock.now() + 1s)
+  main_host().run_function(() => file_details.set_times("F", now, now))
+}
+
+// Returns a saved read of a device like `twelve_records`, which has other events.
+fn look_alike_file() -> List<u8> {
+  var flash = twelve_records().flash
+  cursors: List<Int?> = [none, none, 65_533, 1]
+  for after in cursors {
+    Peers.device_replies.push(FakeResponse { body: flash.serve(after).replace("event ", "xvent ") })
+  }
+
+  expect run_command("--device {peer_address("device")} --file G").exit_code == 0
+  read_file_bytes("G") else panic("it was saved")
+}
+
+const changed_message =
+  "flashpager: the read didn't finish: " + "\"F\": it was changed or removed by something else\n"
+
+test "a file that's changed or removed between reads isn't called saved, or written to"
+    with Peers = twelve_records() {
   with_services(() => {
+    other = look_alike_file()
+    var contents: List<u8>? = none
     run = read_three_times(number => if number == 1 {
-      main_host().edit_disk(disk => _ = disk.files.swap_remove("F"))
+      saved = read_file_bytes("F") else panic("it was saved")
+      expect saved.size == other.size
+      contents = match each(0..4) {
+        0 => copy other
+        1 => concat([saved[..60], [saved[60] ^ 1], saved[61..]])
+        2 => List<u8>()
+        else => none
+      }
+
+      overwrite(contents)
+      Peers.flash.write(each(10, 0))
     })
 
-    expect run.exit_code == 1 and run.stdout == receipts("Saved", [12]) and Peers.upload_tries == 0
+    expect run == CommandResult {
+      exit_code: 1,
+      stdout: receipts("Saved", [12]),
+      stderr: changed_message.repeat(2),
+    }
+
+    expect Peers.upload_tries == 0 and read_file_bytes("F") == contents
+  })
+}
+
+test "a file that's removed or emptied during a read that finds nothing new isn't called saved"
+    with Peers = twelve_records() {
+  with_services(() => {
+    expect save().exit_code == 0
+    Peers.device_calls.clear()
+    Peers.odd_replies[1] = FakeResponse { body: Peers.flash.serve(4), delay_ms: 1000 }
+    process = start_command(repeated(each("", "C-1")))
+    expect becomes_true(1s, () => Peers.device_calls.size == 1)
+    overwrite(if each(true, false) { none } else { List<u8>() })
+
+    expect process.wait_for_exit(5s) == 1 and Peers.upload_tries == 0
+    expect process.stdout() == "" and process.stderr() == changed_message
+  })
+}
+
+test "a file that's only touched is still read into" with Peers = twelve_records() {
+  with_services(() => {
+    if each(false, true) { expect save().exit_code == 0 }
+    run = read_three_times(number => if number == 1 {
+      touch()
+      Peers.flash.write(10)
+    })
+
+    expect run
+      == CommandResult { stdout: receipts("Saved", [12, 22, 22]) + receipts("Uploaded", [22]) }
   })
 }
 
