@@ -5,8 +5,9 @@ import multipart
 import system { FileTime }
 import tasks
 import server/scenarios {
-  CommandResult, DiskFault, main_host, FakeResponse, PeerRequest, Peers, becomes_true, power_loss,
-  set_disk_fault, peer_address, read_file_bytes, run_command, set_peer, start_command, write_file,
+  CommandResult, DiskFault, HostProcess, main_host, FakeResponse, PeerRequest, Peers, becomes_true,
+  power_loss, set_disk_fault, peer_address, read_file_bytes, run_command, set_peer, start_command,
+  write_file,
 }
 import ./fake_flash { Flash, damaged_page, event_of }
 
@@ -1045,5 +1046,78 @@ test "however repeated reads are stopped or fail, what they called saved is on d
 
     Peers.flash.writes = []
     expect save().exit_code == 0 and upload_as_it_is() == (Peers.flash.size, false)
+  })
+}
+
+// What another program may do to F. A position is taken modulo its size.
+type Meddling = flip(at: u16) | cut(to: u16) | extend(u8) | remove | touch | link
+
+fn meddle(meddling: Meddling) {
+  bytes = read_file_bytes("F") else panic("the run has opened it")
+  match meddling {
+    :flip(position) => {
+      at = Int(position) % bytes.size
+      overwrite(concat([bytes[..at], [bytes[at] ^ 1], bytes[at + 1..]]))
+    }
+    :cut(size) => overwrite(copy bytes[..Int(size) % bytes.size])
+    :extend(byte) => overwrite(bytes + [byte])
+    :remove => overwrite(none)
+    :touch => touch()
+    :link => main_host().run_function(() => file_details.make_hard_link("F", "L"))
+  }
+}
+
+type FirstFile = missing | unfinished | torn | finished
+
+fn prepare(first: FirstFile) {
+  if first is :unfinished | :torn { save_eight() }
+  if first is :finished { expect save().exit_code == 0 }
+  if first is :torn and read_file_bytes("F") is some(saved) {
+    write_file("F", saved[..saved.size - 9])
+  }
+
+  Peers.device_calls.clear()
+}
+
+fn reads_ended(process: HostProcess) -> Int {
+  process.stdout().count("Saved") + process.stderr().lines().size
+}
+
+test "whatever is done to a file, and whenever, it's only called saved while it's intact" (
+  first: FirstFile,
+  meddling: Meddling,
+  requests_before: Few,
+  device_fails_at: Few?,
+  writes: Few?,
+) with Peers = twelve_records() {
+  with_services(() => {
+    prepare(first)
+    Peers.flash.room = 6
+    if device_fails_at is some(number) { Peers.odd_replies[number] = FakeResponse { status: 404 } }
+
+    process = start_command(read_command("--reads 5 --every 5s C-1"))
+    var ended = 0, is_between_reads = false
+    for count in 1..=requests_before {
+      expect becomes_true(10s, () => Peers.device_calls.size >= count)
+      _ = tasks.sleep(100ms)
+      is_between_reads = reads_ended(process) > ended
+      ended = reads_ended(process)
+    }
+
+    (stdout, stderr) = (process.stdout(), process.stderr())
+    meddle(meddling)
+    left = read_file_bytes("F")
+    Peers.flash.write(writes else 0)
+    exit_code = process.wait_for_exit(1m)
+    if meddling is :touch | :link {
+      size = Peers.flash.size
+      expect exit_code == 0 and not process.stderr().contains("changed")
+      expect process.stdout().ends_with(receipts("Saved", [size]) + receipts("Uploaded", [size]))
+      expect upload_as_it_is() == (size, false)
+    } else {
+      expect exit_code == 1 and Peers.upload_tries == 0 and process.stdout() == stdout
+      expect process.stderr() == stderr + changed_message.repeat(5 - ended)
+      if is_between_reads { expect read_file_bytes("F") == left }
+    }
   })
 }
