@@ -29,6 +29,8 @@ None.
 12. A run that's stopped between two reads leaves FILE as the earlier one left it.
 13. No other run can use FILE from a run's first read to the end of its last, even between them.
 14. If a run's last read fails, nothing is uploaded.
+15. `Saved` is only printed if FILE then holds every record that the receipt counts.
+16. A FILE that something else has changed between reads gets nothing more written to it.
 
 ## Other rules
 - A number that's exactly 32768 from the last full count is taken to be ahead of it.
@@ -85,5 +87,8 @@ None.
   begins late puts off all the rest, so they never bunch up.
 - `--every` doesn't count time that the technician's machine is asleep, and setting its clock
   changes nothing.
-- If FILE is moved, removed or replaced between reads, each later read fails. That can also happen
-  if the disk fails again while a failed write is being undone. A new run can then resume FILE.
+- A FILE that's moved, or replaced even by an exact copy, counts as removed. Reads go on if it's
+  moved back, or if its bytes are put back in place.
+- A FILE that's changed after a read has begun to add to it may get the rest of that read's pages.
+- If the disk fails again while a failed write is being undone, each later read may fail. A new run
+  can then resume FILE.

@@ -94,6 +94,7 @@ claim never uses network except [Device.read_log, Desk.upload]
 claim never uses files except [
   saved_read.load,
   saved_read.open,
+  saved_read.Writer.check,
   saved_read.Writer.refresh,
   saved_read.Writer.save,
 ]
@@ -142,6 +143,10 @@ fn read_into(path: Path, source: Device, reads: ReadCount, period: Duration) -> 
     last Device.read_log returned whole and reading == Reading { archive: whole, is_finished: true }
   }
 
+  // A read only counts if the file is found intact after it.
+  claim before print_saved(_) { is_last_read_checked() }
+  claim if succeeds { is_last_read_checked() }
+
   var (file, saved) = saved_read.open(path) catch e {
     fail Failure { trouble: :bad_setting, cause: "{e}" }
   }
@@ -158,12 +163,20 @@ fn read_into(path: Path, source: Device, reads: ReadCount, period: Duration) -> 
     next_due = Clock.monotonic() + period
     {
       if number > 1 { file.refresh(edit saved) }
-      whole = source.read_log(saved, (archive, is_finished) => file.save(archive, is_finished))
-      reading = Reading { archive: whole, is_finished: true }
+      saved = source.read_log(saved, (archive, is_finished) => file.save(archive, is_finished))
+      file.check()
+      reading = Reading { archive: saved, is_finished: true }
       if number < reads { print_saved(reading) }
       saved = take reading.archive
     } catch e {
-      failure = Failure { trouble: :stopped, cause: "{e}. {holdings(path, file.record_count)}" }
+      // Whatever stopped the read, the records of a file that has been changed can't be counted.
+      cause: LogLine = if e is io.Error { reason: :changed, .. } or is_found_changed(file) {
+        "{file.changed()}"
+      } else {
+        "{e}. {holdings(path, file.record_count)}"
+      }
+
+      failure = Failure { trouble: :stopped, cause }
       if number == reads { fail failure }
       _ = failure.report()
     }
@@ -172,6 +185,16 @@ fn read_into(path: Path, source: Device, reads: ReadCount, period: Duration) -> 
   }
 
   saved
+}
+
+spec fn is_last_read_checked() -> Bool {
+  after Device.read_log returned _ { saved_read.Writer.check returned _ }
+}
+
+// Returns false if the disk can't tell.
+fn is_found_changed(file: saved_read.Writer) -> Bool {
+  file.check() catch e { return e is saved_read.BadFile(_) }
+  false
 }
 
 fn wait_until(due: MonotonicTime) {

@@ -1083,13 +1083,13 @@ fn reads_ended(process: HostProcess) -> Int {
   process.stdout().count("Saved") + process.stderr().lines().size
 }
 
-test "whatever is done to a file, and whenever, it's only called saved while it's intact" (
+fn expect_true_receipts(
   first: FirstFile,
   meddling: Meddling,
   requests_before: Few,
   device_fails_at: Few?,
   writes: Few?,
-) with Peers = twelve_records() {
+) {
   with_services(() => {
     prepare(first)
     Peers.flash.room = 6
@@ -1120,4 +1120,19 @@ test "whatever is done to a file, and whenever, it's only called saved while it'
       if is_between_reads { expect read_file_bytes("F") == left }
     }
   })
+}
+
+test "whatever is done to a file, and whenever, it's only called saved while it's intact" (
+  first: FirstFile,
+  meddling: Meddling,
+  requests_before: Few,
+  device_fails_at: Few?,
+  writes: Few?,
+) with Peers = twelve_records() {
+  expect_true_receipts(first, meddling, requests_before, device_fails_at, writes)
+}
+
+test "each kind of change is found between two pages of a read" with Peers = twelve_records() {
+  meddling = each(Meddling.flip(60), :cut(60), :extend(0), :remove)
+  expect_true_receipts(each(FirstFile.all), meddling, each(1, 3), none, 5)
 }

@@ -1,4 +1,5 @@
 // Keeps a read in a file: a signature, and then a frame of JSON for each page that added to it.
+import crc
 import io
 import json { Json }
 import ./archive { Archive, Reading, Record }
@@ -17,6 +18,7 @@ pub table Problem | message: LogLine {
   foreign         | "it isn't a read that flashpager saved"
   damaged         | "it's damaged"
   in_use          | "another run is reading into it"
+  changed         | "it was changed or removed by something else"
 }
 
 pub data BadFile { name: Text, problem: Problem }
@@ -74,6 +76,7 @@ fn is_torn_signature(head: [u8]) -> Bool {
 
 fn parse(bytes: [u8]) -> (Reading, frames.End) {
   claim if succeeds { pager.has_no_long_jump(result.0.archive.records) }
+  claim if succeeds { result.1.size <= bytes.size }
   claim if succeeds and result.0.is_finished { result.1.size == bytes.size }
 
   (texts, end) = frames.split(bytes)
@@ -98,10 +101,14 @@ fn can_follow(archive: Archive, record: Record) -> Bool {
 }
 
 // A file that's being read into, which no other run can use until this is dropped. It holds
-// `record_count` records.
+// `record_count` records, unless another program has changed it, which `check` finds out.
 pub type Writer {
+  path: Path,
   log: io.Appender,
   end: frames.End,
+  checksum: u64,  // of the file's bytes, up to the end of its whole pages
+  torn_page: List<u8>?,  // the bytes after that, or none if a failed write has left them unknown
+  has_read_written: Bool = false,  // whether the current read has begun to write
   pub readonly record_count: Size,
   is_finished: Bool,
 }
@@ -114,20 +121,32 @@ pub fn open(path: Path) -> (Writer, Archive) {
 
   var log = open_to_append(path)
   bytes = pages_in(log.file)
-  (reading, end) = parse(bytes else []) catch _ {
-    fail BadFile { name: path.display(), problem: :damaged }
-  }
+  pages: [u8] = bytes else []
+  (reading, end) = parse(pages) catch _ { fail BadFile { name: path.display(), problem: :damaged } }
 
   if bytes is none {
     log.cut_to(0)
     log.add(signature)
   }
 
+  // Until its first write, the log would take a touch for a change.
+  log.add([])
+
   // A run that was killed may have left its last page unsynced.
   log.sync()
 
   Reading { archive, is_finished } = take reading
-  (Writer { log, end, record_count: archive.records.size, is_finished }, archive)
+  writer = Writer {
+    path,
+    log,
+    end,
+    checksum: crc.crc64(crc.crc64(0, signature), pages[..end.size]),
+    torn_page: copy pages[end.size..],
+    record_count: archive.records.size,
+    is_finished,
+  }
+
+  (writer, archive)
 }
 
 fn open_to_append(path: Path) -> io.Appender {
@@ -138,6 +157,28 @@ fn open_to_append(path: Path) -> io.Appender {
       fail BadFile { name: path.display(), problem: :in_use }
     }
   }
+}
+
+fn Writer.pages_end(self) -> Int { signature.size + @end.size }
+
+pub fn Writer.changed(self) -> BadFile { BadFile { name: @log.file.name, problem: :changed } }
+
+// Fails if another program has changed the file's bytes, or its name no longer leads to it. It's
+// all read back, since a change can keep the size and the time, and a touch is harmless.
+pub fn Writer.check(self) {
+  claim never uses files except [files.read]
+
+  var checksum: u64 = 0
+  @log.file.read_with(max_bytes: @pages_end(), piece => checksum = crc.crc64(checksum, piece))
+  if checksum != @checksum { fail @changed() }
+
+  if @torn_page is some(torn) {
+    if @log.file.size() != @pages_end() + torn.size { fail @changed() }
+    if @log.file.read_exact(@pages_end(), torn.size) != torn { fail @changed() }
+  }
+
+  named = io.stat(@path) else fail @changed()
+  if not named.is_same_file(@log.file.stat()) { fail @changed() }
 }
 
 // Readies the file for another read, however the last one ended. `held` is what the file was last
@@ -152,10 +193,19 @@ pub fn Writer.refresh(edit self, edit held: Archive) {
   claim held == old held or any parse returned parsed { parsed.0.archive == held }
   claim io.Appender.add never called
 
-  // After a failed write, the log takes nothing more until it's cut back. Otherwise there's nothing
-  // to cut, but this still fails if the file has been moved or removed.
+  // A file that something else has changed is left as it is.
+  claim before io.Appender.cut_to(_, _) { Writer.check returned _ }
+
+  @check()
+  @has_read_written = false
+
+  // After a failed write, the log takes nothing more until it's cut back.
   @log.cut_to(@log.synced_size)
   @log.sync()
+  if @torn_page is none {
+    @torn_page = @log.file.read_exact(@pages_end(), @log.size - @pages_end())
+  }
+
   if held.records.size == @record_count { return }
 
   damaged = BadFile { name: @log.file.name, problem: :damaged }
@@ -197,8 +247,14 @@ pub fn Writer.save(edit self, archive: Archive, is_finished: Bool) {
   records = archive.records[@record_count..]
   if records.is_empty() and (@is_finished or not is_finished) { return }
 
+  // The file may have been changed while the read was waiting for the device. A check for every
+  // page would take too long.
+  if not @has_read_written { @check() }
+  @has_read_written = true
+
   (frame, end) = frames.encode(@end, json.encode(SavedPage { records, is_finished }))
-  start = signature.size + @end.size
+  start = @pages_end()
+  @torn_page = none
   if @log.size > start {
     // A torn page is replaced. Its first byte stays, or a stop just now could leave the file
     // looking finished. The cut is synced, or a power cut could leave the rest behind the new page.
@@ -208,5 +264,7 @@ pub fn Writer.save(edit self, archive: Archive, is_finished: Bool) {
 
   @log.add(frame[@log.size - start..])
   @log.sync()
+  @checksum = crc.crc64(@checksum, frame)
+  @torn_page = List<u8>()
   (@end, @record_count, @is_finished) = (end, archive.records.size, is_finished)
 }

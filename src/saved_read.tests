@@ -168,7 +168,27 @@ test "a later read can save again, after a write fails and even its cleanup does
 test "a later read fails if the file has been moved or removed" {
   var (writer, held) = open("f")
   if each(false, true) { io.rename("f", "g") } else { io.remove("f") }
-  expect writer.refresh(edit held) fails io.Error { reason: :changed, .. }
+  expect writer.refresh(edit held) fails BadFile { name: "f", problem: :changed }
+}
+
+test "a change to any byte is found, even in a torn page, and not once it's undone" {
+  save_pages([2, 4], true)
+  _ = Fs.files["f"].pop()
+  var (writer, held) = open("f")
+  if each(false, true) { writer.save(archive_of(3), false) }
+  writer.refresh(edit held)
+
+  at = each(0..io.read("f").size)
+  Fs.files["f"][at] ^= 1
+  changed = io.read("f")
+  expect writer.save(archive_of(5), true) fails BadFile { name: "f", problem: :changed }
+  expect writer.refresh(edit held) fails BadFile { name: "f", problem: :changed }
+  expect io.read("f") == changed
+
+  Fs.files["f"][at] ^= 1
+  writer.refresh(edit held)
+  writer.save(archive_of(5), true)
+  writer.check()
 }
 
 test "a later read doesn't go on from pages that have been damaged since they were saved" {

@@ -1,0 +1,60 @@
+#!/usr/bin/env python3
+# Runs the built program against a real disk and real sockets, for what the fakes don't show.
+import http.server
+import json
+import os
+import subprocess
+import threading
+
+LAP = 65536
+OLDEST = 65530
+program, port = os.environ["PROGRAM"], int(os.environ["PORT"])
+
+
+class Quiet(http.server.BaseHTTPRequestHandler):
+    protocol_version = "HTTP/1.1"
+
+    def reply(self, status, body=b"", headers={}):
+        self.send_response(status)
+        for name, value in {"Content-Length": len(body), **headers}.items():
+            self.send_header(name, value)
+        self.end_headers()
+        self.wfile.write(body)
+
+    def log_message(self, *_):
+        pass
+
+
+class Device(Quiet):
+    size, page_size = 12, 4
+
+    def do_GET(self):
+        after = self.path.partition("?after=")[2]
+        start = (int(after) - OLDEST) % LAP + 1 if after else 0
+        log = range(OLDEST, OLDEST + self.size)
+        records = [{"seq": n % LAP, "event": f"e{n}"} for n in log[start : start + self.page_size]]
+        self.reply(200, json.dumps({"newest": log[-1] % LAP, "records": records}).encode())
+
+
+# A plain HTTPServer serves one connection at a time, for as long as its caller keeps it open.
+def serve(handler, at):
+    server = http.server.HTTPServer(("127.0.0.1", at), handler)
+    threading.Thread(target=server.serve_forever, daemon=True).start()
+    return f"http://127.0.0.1:{at}"
+
+
+read = [program, "--device", serve(Device, port), "--interval", "10ms"]
+saved = "Saved 12 records, with no gaps.\n"
+
+
+def start(command):
+    return subprocess.Popen(command, stdout=subprocess.PIPE, stderr=subprocess.PIPE, text=True)
+
+
+# The runtime has warnings of its own for a removed file, which a scenario's stderr leaves out.
+with start([*read, "--file", "removed", "--reads", "2", "--every", "3s"]) as reader:
+    assert reader.stdout.readline() == saved
+    os.remove("removed")
+    message = '"removed": it was changed or removed by something else'
+    assert reader.stderr.read() == f"flashpager: the read didn't finish: {message}\n"
+    assert reader.stdout.read() == "" and reader.wait() == 1
