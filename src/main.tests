@@ -280,6 +280,24 @@ test "a redirect or a conflict isn't a confirmation" {
   })
 }
 
+test "a web page isn't a confirmation, and isn't tried again" {
+  (status, content_type) = each((200, "text/html; charset=utf-8"), (203, "TEXT/HTML"))
+  with_services(() => {
+    Peers.desk_replies.push(FakeResponse { status, headers: [("content-type", content_type)] })
+    run = page_and_upload(options: each("", "--file F"))
+    expect run.exit_code == 4 and run.stdout == "" and Peers.upload_tries == 1
+    expect run.stderr.ends_with(": a web page came back, perhaps for signing in\n")
+  })
+}
+
+test "any other 2xx is a confirmation" {
+  (status, content_type) = each((201, "text/html"), (204, "text/html"), (200, "application/json"))
+  with_services(() => {
+    Peers.desk_replies.push(FakeResponse { status, headers: [("content-type", content_type)] })
+    expect page_and_upload().exit_code == 0 and Peers.upload_tries == 1
+  })
+}
+
 test "a desk that says it already has this upload has confirmed it" {
   with_services(() => {
     Peers.desk_replies = [
