@@ -53,8 +53,10 @@ None.
   they came.
 - An empty log is uploaded as an empty archive. If it gets its first record during the request, so
   that the page has a `newest` but no records, the run fails, and the next one reads it.
-- The desk confirms an upload with a 2xx, or with a 409 that has `x-already-done: 1`. A redirect
-  isn't followed, and leaves the upload unconfirmed.
+- A redirect from the desk isn't followed, and leaves the upload unconfirmed.
+- A 2xx that comes early, from a desk that then stops taking the form, confirms nothing. A 201 or
+  204 is then tried again, as for a lost connection. Any other isn't, as it may be a web page: its
+  headers can't be seen. Nor is one whose headers are over 256 KiB.
 - A page or an upload is tried up to five times, after a lost connection, a timeout, or a 429, 500,
   502, 503 or 504. A page that has no length and isn't whole JSON counts as a lost connection. A
   page has 10 s and may be up to 16 MiB, and the desk may be silent for a minute.

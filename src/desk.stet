@@ -58,11 +58,13 @@ pub fn Desk.upload(self, case_id: Str, reading: Reading, key_source: KeySource) 
     }
   }
 
-  // It only succeeds if the desk answered a try with a 2xx, or said that it has this upload
-  // already.
+  // It only succeeds if the desk answered a try with a 201, a 204 or another 2xx that's seen not to
+  // be a web page, or said that it has this upload already.
   claim if succeeds {
     any web.Client.upload returned sent {
-      sent.status() is some(200..=299) or (sent is :response(reply) and reply.says_it_was_done())
+      sent.status() is some(201 | 204)
+        or (sent is :response(reply)
+          and ((200 <= reply.status <= 299 and not is_html(reply)) or reply.says_it_was_done()))
     }
   }
 
@@ -84,7 +86,11 @@ pub fn Desk.upload(self, case_id: Str, reading: Reading, key_source: KeySource) 
   call = web.Request {
     method: "POST",
     headers: [("content-type", form.content_type), ("idempotency-key", "{key}")],
-    truncate_body: true,  // Only the reply's status and headers matter.
+    // Only the reply's status and headers matter. These wait for them, and keep them whatever
+    // becomes of its body.
+    status_only: true,
+    truncate_body: true,
+    max_body: 0,
   }
 
   retry = web.Retry {
@@ -96,13 +102,40 @@ pub fn Desk.upload(self, case_id: Str, reading: Reading, key_source: KeySource) 
   }
 
   sent = web.with_retries(call, retry, () => {
-    @api.upload("/uploads", call, form.size, (edit at) => {
+    tried = @api.upload("/uploads", call, form.size, (edit at) => {
       form.next(edit at, (edit file_at) => next_piece(lines, edit file_at))
     })
+
+    // The library drops the headers of a 2xx that stops the form, and would try again.
+    if tried is :lost(:early_success(status)) and may_be_web_page(status) {
+      return :truncated(status, :early_success)
+    }
+
+    tried
   })
+
+  if sent.status() is some(status) and may_be_web_page(status) {
+    :response(reply) = sent
+      else fail unconfirmed("a {status} came back that couldn't be read, and may be a web page")
+    if is_html(reply) {
+      fail unconfirmed("a web page came back, perhaps for signing in")
+    }
+  }
 
   _ = sent.require_success(call)
 }
+
+// A gateway in front of the desk may answer with its sign-in page.
+fn may_be_web_page(status: u16) -> Bool { status is 200..=299 and status is not 201 | 204 }
+
+fn is_html(reply: web.Response) -> Bool {
+  reply.headers.raw().any(((name, value)) => {
+    name.equals_no_case_ascii("content-type")
+      and value.cut(';').0.trim().equals_no_case_ascii("text/html")
+  })
+}
+
+fn unconfirmed(take reason: LogLine) -> error.Error { error.other(reason).as_partly_done() }
 
 // Each part is hashed after its size, so that text can't move from one to the next unnoticed.
 fn key_of(parts: [Str]) -> uuid.Uuid {

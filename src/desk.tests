@@ -107,7 +107,7 @@ table ContentType | headers: Str                            | is_html: Bool {
 
 type Success = Int where 200 <= it <= 208
 
-test "a 2xx confirms at the first try unless it's a web page, however and whenever it comes" (
+test "a 2xx to a whole form confirms unless it's a web page, however and whenever it comes" (
   status: Success,
   content_type: ContentType,
   ending: Ending,
@@ -116,8 +116,14 @@ test "a 2xx confirms at the first try unless it's a web page, however and whenev
   timing: Timing = if is_early { :early } else { :after_form }
   reply = Reply { status, headers: content_type.headers, ending, timing }
   is_web_page = content_type.is_html and status is not 201 | 204
-  expect upload_to([reply], each(1, large_size))
-    == (if is_web_page { Outcome.unconfirmed } else { :confirmed }, 1)
+  size = each(1, large_size)
+  if is_early and size == large_size and ending is :cut | :unmarked {
+    // The desk has hung up on the form, so it can't have filed it.
+    expect upload_to([reply], size) == (:unconfirmed, if status is 201 | 204 { 5 } else { 1 })
+  } else {
+    expect upload_to([reply], size)
+      == (if is_web_page { Outcome.unconfirmed } else { :confirmed }, 1)
+  }
 }
 
 test "a 200 whose headers can't be seen may be a web page, so it isn't tried again" {
