@@ -123,6 +123,57 @@ test "a log with half-written records is uploaded" {
   })
 }
 
+// The pages that a first read of `twelve_records` gets.
+fn twelve_pages() -> List<Text> {
+  var flash = twelve_records().flash
+  cursors: List<Int?> = [none, none, 65_533, 1]
+  cursors.map(after => flash.serve(after))
+}
+
+// Those pages, with these texts in two of the records.
+fn pages_with(sixth_event: Str, eighth_note: Str) -> List<FakeResponse> {
+  twelve_pages().map(page => FakeResponse {
+    body: page
+      .replace(`"event 65535"`, "\"{sixth_event}\"")
+      .replace(`"event 65537"`, "\"event 65537\",\"note\":\"{eighth_note}\""),
+  })
+}
+
+test "raw control bytes in a record's texts are kept, and so are the later records" {
+  with_services(() => {
+    Peers.device_replies = pages_with("e65\u{0}\u{0}535", "a\tb\nc")
+    if each(false, true) {
+      // The last page repeats both records, with escapes.
+      Peers.device_replies[3].body = Peers.device_replies[3].body.replace(
+        `"records":[`,
+        `"records":[{"seq":65535,"event":"e65\u0000\u0000535"},{"seq":0,"event":"event 65536"},`
+          + `{"seq":1,"event":"event 65537","note":"a\tb\nc"},`,
+      )
+    }
+
+    run = if each(false, true) {
+      expect save().exit_code == 0
+      run_command("--file F C-1")
+    } else {
+      page_and_upload()
+    }
+
+    expect run == printed("Uploaded 12 records, with no gaps.")
+    expect last_upload().archive
+      == lines_for(65_530, 65_542)
+        .replace(`"event 65535"`, `"e65\u0000\u0000535"`)
+        .replace(`"event 65537"`, `"event 65537","fields":{"note":"a\tb\nc"}`)
+  })
+}
+
+test "a raw NUL between two records exits with 1, and nothing is uploaded" {
+  with_services(() => {
+    Peers.device_replies = pages_with("a", "b")
+    Peers.device_replies[2].body = Peers.device_replies[2].body.replace(`"a"},`, "\"a\"\}\u{0}")
+    expect page_and_upload().exit_code == 1 and Peers.uploads.is_empty()
+  })
+}
+
 test "a record's other fields are archived, and a record with none has no `fields`" {
   with_services(() => {
     timed = `{"seq":65535,"event":"boot","time":1799331738123456789,"level":"warn"}`
@@ -924,10 +975,8 @@ fn touch() {
 
 // Returns a saved read of a device like `twelve_records`, which has other events.
 fn look_alike_file() -> List<u8> {
-  var flash = twelve_records().flash
-  cursors: List<Int?> = [none, none, 65_533, 1]
-  for after in cursors {
-    Peers.device_replies.push(FakeResponse { body: flash.serve(after).replace("event ", "xvent ") })
+  for page in twelve_pages() {
+    Peers.device_replies.push(FakeResponse { body: page.replace("event ", "xvent ") })
   }
 
   expect run_command("--device {peer_address("device")} --file G").exit_code == 0
