@@ -602,6 +602,64 @@ test "two fields whose names are alike once they're mended are both kept" {
   expect lines.contains("\u{fffd}\":2") and lines.contains("\"v\u{fffd}\":1")
 }
 
+type ControlByte = u8 where it <= 0x1f
+
+// Quotes and backslashes have cases of their own, as they decide where a text ends.
+type Piece = whole(Text) | quote | backslash | control(ControlByte)
+
+// Returns the text, and a JSON string for it whose control bytes are raw.
+fn with_raw_controls(pieces: [Piece]) -> (Text, Text) {
+  var text = "", served = ""
+  for piece in pieces {
+    meant = match piece {
+      :whole(whole) => copy whole
+      :quote => "\""
+      :backslash => "\\"
+      :control(byte) => "{Char(byte)}"
+    }
+
+    quoted = json.quote(meant)
+    text.add(meant)
+    served.add(if piece is :control(_) { meant[..] } else { quoted[1..quoted.size - 1] })
+  }
+
+  (text, "\"{served}\"")
+}
+
+// A page with line breaks and tabs between its values, which has `quoted` as every kind of text.
+fn page_of_texts(quoted: Str) -> Text {
+  "\{\"newest\":2,\r\n\t\"records\":[\{\"seq\":1,\"event\":{quoted},\n"
+    + "\"x\":\{{quoted}:\t[{quoted}]\}\},\n\{\"seq\":2,\"event\":\"later\"\}]\}\n"
+}
+
+test "a raw control byte in any text is read just as its escape is" (
+  pieces: List<Piece>,
+  framing: Framing,
+) {
+  (text, served) = with_raw_controls(pieces)
+  outcome = read_only_page(page_of_texts(served), framing)
+  expect outcome.archive?.records.map(record => record.event) == [text, "later"]
+  escaped = read_only_page(page_of_texts(json.quote(text)), framing)
+  expect outcome.archive == escaped.archive and outcome.paths() == escaped.paths()
+}
+
+test "a control byte in an escape or between values gives no archive, unless it's spacing" {
+  byte = each(0..0x20)
+  (before, after, is_allowed) = each(
+    (`"event":"a\`, `n"`, false),
+    (`"event":"a\`, `"`, false),
+    (`"event":"a\u`, `0041"`, false),
+    (`"event":"a\u004`, `1"`, false),
+    (`"event":"a\\`, `"`, true),
+    (`"event":"a\"`, `"`, true),
+    (`"event":"a","x":1`, `2`, false),
+    (`"event":"a\\"`, "", byte is 9 | 10 | 13),
+    (`"event":`, `"a"`, byte is 9 | 10 | 13),
+  )
+  page = concat([`{"newest":1,"records":[{"seq":1,`, before, [u8(byte)], after, `}]}`])
+  expect (read_only_page(page).archive is not none) == is_allowed
+}
+
 test "a page with no length is tried again wherever it's cut, even after a repeated name" {
   page = page_with(`"x":{"b":2,"b":1},"x":"é"`)
   size = each(0..page.size)
