@@ -31,6 +31,7 @@ None.
 14. If a run's last read fails, nothing is uploaded.
 15. `Saved` is only printed if FILE then holds every record that the receipt counts.
 16. A FILE that something else has changed between reads gets nothing more written to it.
+17. A control byte in a record's text loses no record, and changes none.
 
 ## Other rules
 - A number that's exactly 32768 from the last full count is taken to be ahead of it.

@@ -292,13 +292,42 @@ fn Device.try_page(self, cursor: u16?, call: web.Request) -> web.SendResult {
   if sent is :response(reply) and reply.ok() {
     if reply.truncated { return :too_large(reply.status, :body) }
 
-    // A power cut can leave a record half written, with bytes that aren't UTF-8.
-    mended = web.Response { ..reply, body: reply.lossy_text().into_bytes() }
+    // A power cut can leave a record half written, with control bytes or some that aren't UTF-8.
+    mended = web.Response { ..reply, body: escape_controls(reply.lossy_text()) }
     if is_cut_short(mended) { return :truncated(reply.status, :ended_early) }
     return :response(mended)
   }
 
   sent
+}
+
+// Where a byte of JSON is. One that follows a backslash is part of an escape, and not of the text.
+type Place = outside | in_text | after_backslash
+
+table place_after(place: Place, byte: u8) -> Place {
+  :outside         | '"'  => :in_text
+  :outside         | _    => :outside
+  :in_text         | '"'  => :outside
+  :in_text         | '\\' => :after_backslash
+  :in_text         | _    => :in_text
+  :after_backslash | _    => :in_text
+}
+
+// Escapes the control bytes in a page's texts. Any others are left for the parser to judge.
+fn escape_controls(page: [u8]) -> List<u8> {
+  var escaped = List<u8>(), place = Place.outside
+  escaped.reserve(page.size)
+  for byte in page {
+    if byte < 0x20 and place is :in_text {
+      escaped.extend("\\u{Int(byte).hex(4)}")
+    } else {
+      escaped.push(byte)
+    }
+
+    place = place_after(place, byte)
+  }
+
+  escaped
 }
 
 // A page with no length ends when its connection closes, so only its JSON shows that it was cut.
