@@ -5,6 +5,7 @@ import json
 import os
 import subprocess
 import threading
+import time
 
 LAP = 65536
 OLDEST = 65530
@@ -26,9 +27,13 @@ class Quiet(http.server.BaseHTTPRequestHandler):
 
 
 class Device(Quiet):
-    size, page_size = 12, 4
+    size, page_size, is_busy = 12, 4, False
 
     def do_GET(self):
+        if Device.is_busy:
+            Device.is_busy = False
+            return self.reply(503, headers={"Retry-After": 12})
+
         after = self.path.partition("?after=")[2]
         start = (int(after) - OLDEST) % LAP + 1 if after else 0
         log = range(OLDEST, OLDEST + self.size)
@@ -58,3 +63,22 @@ with start([*read, "--file", "removed", "--reads", "2", "--every", "3s"]) as rea
     message = '"removed": it was changed or removed by something else'
     assert reader.stderr.read() == f"flashpager: the read didn't finish: {message}\n"
     assert reader.stdout.read() == "" and reader.wait() == 1
+
+
+def check_device_is_free(file):
+    time.sleep(3)
+    other = subprocess.run([*read, "--file", file], capture_output=True, text=True, timeout=3)
+    assert other.stdout == saved, other
+
+
+# Another run can use the device while one waits for its next read, or for a Retry-After.
+with start([*read, "--file", "repeated", "--reads", "2", "--every", "12s"]) as reader:
+    assert reader.stdout.readline() == saved
+    check_device_is_free("between")
+    assert reader.stdout.read() == saved and reader.wait() == 0
+
+Device.is_busy = True
+with start([*read, "--file", "put_off"]) as reader:
+    assert "asked for a wait" in reader.stderr.readline()
+    check_device_is_free("meanwhile")
+    assert reader.stdout.read() == saved and reader.wait() == 0
