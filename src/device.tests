@@ -1,6 +1,7 @@
 // These tests page a scripted device over simulated sockets.
 import client
 import fake_net
+import tasks
 import test_peers { Step, response_steps, with_peers }
 import time
 import ./archive { Gap, Record }
@@ -732,6 +733,52 @@ test "the interval follows a wait, and a 429 that names none gets a second" {
   expect 7000 <= pause_ms_after(429, "Retry-After: 5\r\n", 2s) <= 7100
   headers = each("", "Retry-After: 0\r\n", "Retry-After: soon\r\n")
   expect 1000 <= pause_ms_after(429, headers, each(100ms, 500ms)) <= 1100
+}
+
+type PauseMs = Int where 1 <= it <= 30_000
+
+table Status | code: Int {
+  ok         | 200
+  missing    | 404
+  busy       | 429
+  down       | 503
+}
+
+// Reads a log with a slow disk, and then waits, as for the next read or for the desk.
+fn read_slowly(interval: Interval, save_time: Duration) {
+  with Turns = pace.one_turn_in(interval) {
+    device = at("http://device:80", interval)
+    _ = device.read_log(Archive.new(), (_, _) => _ = tasks.sleep(save_time)) catch _ {}
+    _ = tasks.sleep(1m)
+  }
+}
+
+test "no connection is left idle for over two seconds, whatever the run is waiting for" (
+  interval_ms: PauseMs,
+  save_ms: PauseMs,
+  replies: List<(Status, Small?)>,
+) {
+  var flash = Flash { oldest: 1, size: 8 }, position = 0, answered_at_ms = Map<Text, Int>()
+  run = with_peers(
+    1h,
+    [test_peers.Server { port: 80 }],
+    [],
+    (event, received) => {
+      if answered_at_ms.swap_remove(event.peer) is some(ms) { expect event.at_ms - ms <= 2000 }
+      message = test_peers.read_http_message(edit received) else return []
+      page = flash.serve(message.split(' ').get(1)?.strip_prefix("/log?after=")?.to_int())
+      (status, wait) = replies.get(position) else (Status.ok, none)
+      position += 1
+
+      // This device never closes a connection itself, even if it's asked to.
+      answered_at_ms[event.peer] = event.at_ms
+      headers = "retry-after: {wait else 0}\r\ncontent-length: {page.size}\r\n"
+      [test_peers.send(0, "HTTP/1.1 {status.code} X\r\n{headers}\r\n{page}")]
+    },
+    () => read_slowly(Duration.from_ms(interval_ms), Duration.from_ms(save_ms)),
+  )
+
+  expect run.result is not none and position > 0 and answered_at_ms.is_empty()
 }
 
 fn counts_in(from: Int, to: Int) -> List<Int> { List.filled_by(to - from, i => from + i) }
