@@ -32,6 +32,7 @@ None.
 15. `Saved` is only printed if FILE then holds every record that the receipt counts.
 16. A FILE that something else has changed between reads gets nothing more written to it.
 17. A control byte in a record's text loses no record, and changes none.
+18. A run never leaves a connection to the device idle for more than two seconds.
 
 ## Other rules
 - A number that's exactly 32768 from the last full count is taken to be ahead of it.

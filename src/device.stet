@@ -219,7 +219,8 @@ fn Device.read_page(self, cursor: u16?) -> Page {
   claim web.with_retries.calls.size <= 1
 
   call = web.Request {
-    headers: [("accept", "application/json")],
+    // A device may serve one connection at a time, so none is kept while the run waits.
+    headers: [("accept", "application/json"), ("connection", "close")],
     decompress: true,
     allow_close_delimited: true,  // A page's JSON shows whether it's whole.
     truncate_body: true,          // This keeps the Retry-After of an error whose body broke off.
@@ -282,7 +283,7 @@ fn Device.try_page(self, cursor: u16?, call: web.Request) -> web.SendResult {
 
   path: Url = if cursor is some(seq) { "/log?after={seq}" } else { "/log" }
 
-  // Without `:once`, a request whose kept connection closes is sent again straight away.
+  // With `:once`, the library never sends a request again by itself, ahead of its turn.
   sent = @api.send(path, web.Request { ..call, effect: :once })
 
   // A 429 gets at least a second, counting the rest that follows.
