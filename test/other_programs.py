@@ -41,6 +41,19 @@ class Device(Quiet):
         self.reply(200, json.dumps({"newest": log[-1] % LAP, "records": records}).encode())
 
 
+# It files the first upload, but that reply is lost. It answers a repeat from the headers alone.
+class Desk(Quiet):
+    keys, tries = set(), 0
+
+    def do_POST(self):
+        Desk.tries += 1
+        if self.headers["Idempotency-Key"] in self.keys:
+            self.reply(409, headers={"x-already-done": 1})
+        self.keys.add(self.headers["Idempotency-Key"])
+        self.rfile.read(int(self.headers["Content-Length"]))
+        self.close_connection = True
+
+
 # A plain HTTPServer serves one connection at a time, for as long as its caller keeps it open.
 def serve(handler, at):
     server = http.server.HTTPServer(("127.0.0.1", at), handler)
@@ -82,3 +95,12 @@ with start([*read, "--file", "put_off"]) as reader:
     assert "asked for a wait" in reader.stderr.readline()
     check_device_is_free("meanwhile")
     assert reader.stdout.read() == saved and reader.wait() == 0
+
+# A large upload is confirmed at its second try, and then by another run at its first.
+Device.size, Device.page_size = 20_000, 5000
+subprocess.run([*read, "--file", "large"], capture_output=True, check=True)
+env = {**os.environ, "DESK_URL": serve(Desk, port + 1), "DESK_TOKEN": "placeholder-token"}
+for tries in [2, 3]:
+    done = subprocess.run([program, "--file", "large", "C-1"], env=env, capture_output=True)
+    assert done.stdout == b"Uploaded 20,000 records, with no gaps.\n", done
+    assert done.returncode == 0 and Desk.tries == tries
