@@ -136,3 +136,30 @@ test "a 200 whose headers can't be seen may be a web page, so it isn't tried aga
 
   expect upload_to([reply], large_size) == (:unconfirmed, 1)
 }
+
+table Mark | headers: Str                | outcome: Outcome {
+  done     | "X-Already-Done: 1\r\n"     | :confirmed
+  unclear  | "X-Already-Done: maybe\r\n" | :unconfirmed
+  unmarked | ""                          | :refused
+}
+
+test "what a 409 means doesn't depend on when it comes, or on the upload's size" (
+  mark: Mark,
+  ending: Ending,
+  timing: Timing,
+  is_first_reply_lost: Bool,
+) {
+  reply = Reply { status: 409, headers: mark.headers, ending, timing }
+  size = each(1, large_size)
+  if is_first_reply_lost {
+    expect upload_to([none, reply], size)
+      == (if mark is :done { Outcome.confirmed } else { :unconfirmed }, 2)
+  } else {
+    expect upload_to([reply], size) == (mark.outcome, 1)
+  }
+}
+
+test "no other refusal confirms an upload, whatever its headers say" (timing: Timing) {
+  reply = Reply { status: each(303, 400, 408, 410, 500), headers: Mark.done.headers, timing }
+  expect upload_to([reply], large_size).0 is not :confirmed
+}
