@@ -63,6 +63,7 @@ pub fn Desk.upload(self, case_id: Str, reading: Reading, key_source: KeySource) 
   claim if succeeds {
     any web.Client.upload returned sent {
       sent.status() is some(201 | 204)
+        or is_already_filed(sent)
         or (sent is :response(reply)
           and ((200 <= reply.status <= 299 and not is_html(reply)) or reply.says_it_was_done()))
     }
@@ -114,6 +115,9 @@ pub fn Desk.upload(self, case_id: Str, reading: Reading, key_source: KeySource) 
     tried
   })
 
+  // The library only takes the desk's word for this if the whole form had been sent by then.
+  if is_already_filed(sent) { return }
+
   if sent.status() is some(status) and may_be_web_page(status) {
     :response(reply) = sent
       else fail unconfirmed("a {status} came back that couldn't be read, and may be a web page")
@@ -123,6 +127,10 @@ pub fn Desk.upload(self, case_id: Str, reading: Reading, key_source: KeySource) 
   }
 
   _ = sent.require_success(call)
+}
+
+fn is_already_filed(sent: web.SendResult) -> Bool {
+  sent is :response(reply) and reply.status == 409 and reply.header("x-already-done") == "1"
 }
 
 // A gateway in front of the desk may answer with its sign-in page.
