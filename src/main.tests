@@ -557,6 +557,25 @@ test "a wrong mix of options, or a file that can't be used, exits with 2 before 
   })
 }
 
+test "with repeated reads, a file that's bad from the start exits with 2, and nothing changes" {
+  file = each("archive.jsonl", "logs", "removed/pump4.log", "notes.txt/pump4.log")
+  files = [
+    (
+      "archive.jsonl",
+      `{"sequence":7,"event":"boot"}` + "\n" + `{"sequence":8,"event":"idle"}` + "\n",
+    ),
+    ("logs/notes.txt", "Pump 4 trips at night.\n"),
+    ("notes.txt", "Pump 4 trips at night.\n"),
+  ]
+  with_services(() => {
+    for (name, text) in files { write_file(name, text) }
+    run = run_command("--device {peer_address("device")} --file {file} --reads 48 --every 15m")
+    expect run.exit_code == 2 and run.stdout == "" and run.stderr.contains(file)
+    expect Peers.device_calls.is_empty() and read_file_bytes("removed/pump4.log") is none
+    for (name, text) in files { expect read_file_bytes(name) == text.bytes }
+  })
+}
+
 test "a saved read is uploaded later, with one key for each case" with Peers = twelve_records() {
   with_services(() => {
     expect save() == printed("Saved 12 records, with no gaps.")
