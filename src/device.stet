@@ -18,7 +18,9 @@ pub type Interval = Duration where 0s < it <= 366 * 24h, "must be above 0 and at
 pub fn at(url: Url, interval: Interval) -> Device {
   claim if succeeds { result.is_paced_at(interval) }
 
-  Device { api: web.Client { site: web.site(url) }, interval }
+  // A device may serve one connection at a time, so none is kept while the run waits.
+  network = web.Network { reuse: :never }
+  Device { api: web.Client { site: web.site(url), network }, interval }
 }
 
 spec fn is_copy_of(record: Record, entry: Entry) -> Bool {
@@ -219,8 +221,7 @@ fn Device.read_page(self, cursor: u16?) -> Page {
   claim web.with_retries.calls.size <= 1
 
   call = web.Request {
-    // A device may serve one connection at a time, so none is kept while the run waits.
-    headers: [("accept", "application/json"), ("connection", "close")],
+    headers: [("accept", "application/json")],
     decompress: true,
     allow_close_delimited: true,  // A page's JSON shows whether it's whole.
     truncate_body: true,          // This keeps the Retry-After of an error whose body broke off.

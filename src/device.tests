@@ -770,7 +770,7 @@ test "no connection is left idle for over two seconds, whatever the run is waiti
       (status, wait) = replies.get(position) else (Status.ok, none)
       position += 1
 
-      // This device never closes a connection itself, even if it's asked to.
+      // This device never closes a connection itself.
       answered_at_ms[event.peer] = event.at_ms
       headers = "retry-after: {wait else 0}\r\ncontent-length: {page.size}\r\n"
       [test_peers.send(0, "HTTP/1.1 {status.code} X\r\n{headers}\r\n{page}")]
