@@ -57,8 +57,8 @@ None.
   that the page has a `newest` but no records, the run fails, and the next one reads it.
 - A redirect from the desk isn't followed, and leaves the upload unconfirmed.
 - A 2xx that comes early, from a desk that then stops taking the form, confirms nothing. A 201 or
-  204 is then tried again, as for a lost connection. Any other isn't, as it may be a web page: its
-  headers can't be seen. Nor is one whose headers are over 256 KiB.
+  204 is then tried again, as for a lost connection. Any other ends the run with 4, since its
+  headers can't be seen and it may be a web page. So does such a 2xx with over 256 KiB of headers.
 - A page or an upload is tried up to five times, after a lost connection, a timeout, or a 429, 500,
   502, 503 or 504. A page that has no length and isn't whole JSON counts as a lost connection. A
   page has 10 s and may be up to 16 MiB, and the desk may be silent for a minute.
@@ -94,5 +94,7 @@ None.
 - A FILE that's moved, or replaced even by an exact copy, counts as removed. Reads go on if it's
   moved back, or if its bytes are put back in place.
 - A FILE that's changed after a read has begun to add to it may get the rest of that read's pages.
-- If the disk fails again while a failed write is being undone, each later read may fail. A new run
-  can then resume FILE.
+- If FILE is removed just as a page is being synced, Stet's runtime prints two warnings of its own
+  before the message.
+- If the disk fails again while a failed write is being undone, each later read may fail as if FILE
+  had been changed. A new run can then resume it.

@@ -63,9 +63,11 @@ pub fn Desk.upload(self, case_id: Str, reading: Reading, key_source: KeySource) 
   claim if succeeds {
     any web.Client.upload returned sent {
       sent.status() is some(201 | 204)
-        or is_already_filed(sent)
-        or (sent is :response(reply)
-          and ((200 <= reply.status <= 299 and not is_html(reply)) or reply.says_it_was_done()))
+        or (sent is :response(reply) and match reply.status {
+          200..=299 => not is_html(reply)
+          409 => reply.already_done or reply.header("x-already-done") == "1"
+          else => false
+        })
     }
   }
 
