@@ -818,6 +818,13 @@ test "a last record that's the oldest of a whole lap is found, though its cursor
   expect outcome.counts() == [before_last] + counts_in(10, 65_546)
 }
 
+test "a last record that's overwritten while its cursor is found to be taken is gone" {
+  var flash = Flash { oldest: 65_531, size: 65_536, page_size: 1000, writes: [each(1, 32_767)] }
+  outcome = read_flash(edit flash, saved_of([65_530, 65_531]))
+  expect outcome.paths() == ["/log?after=65530", "/log"]
+  expect outcome.archive is none and outcome.saves.is_empty()
+}
+
 test "a resumed read whose first page hides a lap is never saved as finished" (
   page_size: Small,
   burst: Small,
@@ -857,7 +864,12 @@ test "a read is resumed truly if the log has its last record, and otherwise save
   }
 
   flash.write(written.sum(record_count))
-  (was_there, newest) = (flash.oldest <= last, flash.newest())
+  newest = flash.newest()
+
+  // If a newer record has the first cursor's number, only the second request can find the last.
+  is_cursor_taken = saved_size > 1 and newest >= last - 1 + 65_536
+  lost_meanwhile = if is_cursor_taken { flash.writes.first() else 0 } else { 0 }
+  was_there = flash.oldest + lost_meanwhile <= last
   outcome = read_flash(edit flash, saved_of(saved))
   if not was_there {
     expect outcome.archive is none and outcome.saves.is_empty()
