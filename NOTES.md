@@ -1,7 +1,10 @@
 # Notes
 
 ## Open questions
-None.
+1. Should a 2xx other than 201 or 204 be tried again if it comes early, and the desk then stops
+   taking the form? The HTTP library drops such a reply's headers, so a web page can't be told from
+   any other. A gateway's sign-in page is the likeliest, so it gets no further try, and exit code 4.
+   The cost is that a desk which answers like that itself gets no second try either.
 
 ## Rules that must always hold
 1. A record's full count agrees with its 16-bit number modulo 65536, and lies within 32768 of the
@@ -56,9 +59,8 @@ None.
 - An empty log is uploaded as an empty archive. If it gets its first record during the request, so
   that the page has a `newest` but no records, the run fails, and the next one reads it.
 - A redirect from the desk isn't followed, and leaves the upload unconfirmed.
-- A 2xx that comes early, from a desk that then stops taking the form, confirms nothing. A 201 or
-  204 is then tried again, as for a lost connection. Any other ends the run with 4, since its
-  headers can't be seen and it may be a web page. So does such a 2xx with over 256 KiB of headers.
+- An early 201 or 204, from a desk that then stops taking the form, counts as a lost connection.
+- Any other 2xx whose headers are over 256 KiB may be a web page, so it ends the run with 4.
 - A page or an upload is tried up to five times, after a lost connection, a timeout, or a 429, 500,
   502, 503 or 504. A page that has no length and isn't whole JSON counts as a lost connection. A
   page has 10 s and may be up to 16 MiB, and the desk may be silent for a minute.

@@ -31,6 +31,7 @@ data Reply {
   headers: Text = "",
   ending: Ending = :whole,
   timing: Timing = :after_form,
+  hang_up_ms: Int = 0,  // how long it waits to end a body that's cut or unmarked
 }
 
 fn Reply.steps(self) -> List<Step> {
@@ -44,7 +45,10 @@ fn Reply.steps(self) -> List<Step> {
   var steps: List<Step> = [
     test_peers.send(0, if @status == 204 { "{head}\r\n" } else { "{head}{length}\r\n<html>" }),
   ]
-  if @ending is :cut | :unmarked { steps.push(Step { action: :shutdown }) }
+  if @ending is :cut | :unmarked {
+    steps.push(Step { after_ms: @hang_up_ms, action: :shutdown })
+  }
+
   if @timing is :early_and_deaf {
     steps.push(Step { action: :limit_reads(limit: 0, every: 1000) })
   }
@@ -114,9 +118,12 @@ test "a 2xx to a whole form confirms unless it's a web page, however and wheneve
   is_early: Bool,
 ) {
   timing: Timing = if is_early { :early } else { :after_form }
-  reply = Reply { status, headers: content_type.headers, ending, timing }
   is_web_page = content_type.is_html and status is not 201 | 204
   size = each(1, large_size)
+
+  // A hang-up at once would race with a small form. That makes no difference to a web page.
+  hang_up_ms = if size == 1 and not is_web_page { 1000 } else { 0 }
+  reply = Reply { status, headers: content_type.headers, ending, timing, hang_up_ms }
   if is_early and size == large_size and ending is :cut | :unmarked {
     // The desk has hung up on the form, so it can't have filed it.
     expect upload_to([reply], size) == (:unconfirmed, if status is 201 | 204 { 5 } else { 1 })
