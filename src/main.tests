@@ -1089,7 +1089,7 @@ test "the desk gets just what all the reads accepted, whenever the device writes
     run = run_command(repeated("--reads {reads} --every 15m C-1"))
     expect run.stdout.count("Saved") + run.stderr.lines().size == reads
     is_record_lost = run.stderr.contains("read into a new file")
-    has_last_read_failed = is_record_lost or failures.has(Peers.device_calls.size)
+    has_last_read_failed = is_record_lost or Peers.odd_replies.has(Peers.device_calls.size)
     expect run.exit_code == if has_last_read_failed { 1 } else { 0 }
     expect Peers.upload_tries == if has_last_read_failed { 0 } else { 1 }
 
