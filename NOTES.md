@@ -1,11 +1,5 @@
 # Notes
 
-## Open questions
-1. Should a 2xx other than 201 or 204 be tried again if it comes early, and the desk then stops
-   taking the form? The HTTP library drops such a reply's headers, so a web page can't be told from
-   any other. A gateway's sign-in page is the likeliest, so it gets no further try, and exit code 4.
-   The cost is that a desk which answers like that itself gets no second try either.
-
 ## Rules that must always hold
 1. A record's full count agrees with its 16-bit number modulo 65536, and lies within 32768 of the
    last full count, above or below.
@@ -96,7 +90,5 @@
 - A FILE that's moved, or replaced even by an exact copy, counts as removed. Reads go on if it's
   moved back, or if its bytes are put back in place.
 - A FILE that's changed after a read has begun to add to it may get the rest of that read's pages.
-- If FILE is removed just as a page is being synced, Stet's runtime prints two warnings of its own
-  before the message.
 - If the disk fails again while a failed write is being undone, each later read may fail as if FILE
   had been changed. A new run can then resume it.
