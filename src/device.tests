@@ -8,6 +8,7 @@ import ./archive { Gap, Record }
 import ./fake_flash { Flash, damaged_page, event_of }
 import ./pace { Turns }
 import ./report
+import ./sample_archives { archive_of_counts }
 
 with fake_net, Http = client.new_pool(quiet: true)
 
@@ -783,15 +784,6 @@ test "no connection is left idle for over two seconds, whatever the run is waiti
 
 fn counts_in(from: Int, to: Int) -> List<Int> { List.filled_by(to - from, i => from + i) }
 
-fn saved_of(counts: [Int]) -> Archive {
-  var saved = Archive.new()
-  for count in counts {
-    saved.add(Record { sequence: count, event: event_of(count) })
-  }
-
-  saved
-}
-
 fn Outcome.paths(self) -> List<Text> { @requests.map(request => request.path) }
 
 test "each accepted page is handed over, and only the last as finished" {
@@ -805,7 +797,7 @@ test "each accepted page is handed over, and only the last as finished" {
 
 test "a resumed read doesn't page through the saved records" {
   var flash = Flash { oldest: 65_500, size: 42 }
-  outcome = read_flash(edit flash, saved_of(counts_in(65_500, 65_537)))
+  outcome = read_flash(edit flash, archive_of_counts(counts_in(65_500, 65_537)))
   expect outcome.paths() == ["/log?after=65535", "/log?after=65535", "/log?after=3"]
   expect outcome.counts() == counts_in(65_500, 65_542)
 }
@@ -813,14 +805,14 @@ test "a resumed read doesn't page through the saved records" {
 test "a last record that's the oldest of a whole lap is found, though its cursor is taken" {
   before_last = each(9, 1)
   var flash = Flash { oldest: 10, size: 65_536, page_size: 8192, overlap: each(0, 2) }
-  outcome = read_flash(edit flash, saved_of([before_last, 10]))
+  outcome = read_flash(edit flash, archive_of_counts([before_last, 10]))
   expect outcome.paths()[..2] == ["/log?after={before_last}", "/log"]
   expect outcome.counts() == [before_last] + counts_in(10, 65_546)
 }
 
 test "a last record that's overwritten while its cursor is found to be taken is gone" {
   var flash = Flash { oldest: 65_531, size: 65_536, page_size: 1000, writes: [each(1, 32_767)] }
-  outcome = read_flash(edit flash, saved_of([65_530, 65_531]))
+  outcome = read_flash(edit flash, archive_of_counts([65_530, 65_531]))
   expect outcome.paths() == ["/log?after=65530", "/log"]
   expect outcome.archive is none and outcome.saves.is_empty()
 }
@@ -840,7 +832,7 @@ test "a resumed read whose first page hides a lap is never saved as finished" (
     writes_in_page: [65_535 - size + page_size + burst] + bursts_in_page.map(record_count),
   }
 
-  outcome = read_flash(edit flash, saved_of(each([10], [9, 10])))
+  outcome = read_flash(edit flash, archive_of_counts(each([10], [9, 10])))
   expect outcome.archive is none and outcome.saves.all(save => not save.is_finished)
 }
 
@@ -870,13 +862,13 @@ test "a read is resumed truly if the log has its last record, and otherwise save
   is_cursor_taken = saved_size > 1 and newest >= last - 1 + 65_536
   lost_meanwhile = if is_cursor_taken { flash.writes.first() else 0 } else { 0 }
   was_there = flash.oldest + lost_meanwhile <= last
-  outcome = read_flash(edit flash, saved_of(saved))
+  outcome = read_flash(edit flash, archive_of_counts(saved))
   if not was_there {
     expect outcome.archive is none and outcome.saves.is_empty()
   } else if flash.has_outrun_reader {
     expect outcome.archive is none
   } else {
     counts = Set.of(saved + flash.served).keys().sorted()
-    expect outcome.archive == saved_of(counts) and counts[counts.size - 1] >= newest
+    expect outcome.archive == archive_of_counts(counts) and counts[counts.size - 1] >= newest
   }
 }

@@ -1,3 +1,5 @@
+import ./sample_archives { archive_of_counts }
+
 // A page of the records with these true counts, from a log whose newest record is `newest`.
 fn page_of(counts: [Int], newest: Int) -> Page {
   Page {
@@ -120,21 +122,14 @@ test "a page that contradicts itself or an earlier one is refused" {
   expect pager.add_page(Page { newest: none, records: [] }) fails :no_newest
 }
 
-fn saved_of(counts: [Int]) -> Archive {
-  var saved = Archive.new()
-  for count in counts {
-    saved.add(Record { sequence: count, event: "event {count}" })
-  }
-
-  saved
+fn resumed(saved: [Int], page: Page) -> Pager {
+  resume(archive_of_counts(saved), page, page.newest)
 }
 
-fn resumed(saved: [Int], page: Page) -> Pager { resume(saved_of(saved), page, page.newest) }
-
 test "a read begins with the page that follows the record before the last that was saved" {
-  expect first_cursor(saved_of(each([], [7]))) is none
-  expect first_cursor(saved_of([65_535, 65_536, 65_537])) == 0
-  expect first_cursor(saved_of([1, 2, 50])) == 2
+  expect first_cursor(archive_of_counts(each([], [7]))) is none
+  expect first_cursor(archive_of_counts([65_535, 65_536, 65_537])) == 0
+  expect first_cursor(archive_of_counts([1, 2, 50])) == 2
 }
 
 test "a resumed read carries the counts on, and asks for its first page again" {
@@ -179,14 +174,14 @@ test "a resumed log that's overwritten after its first page gets a gap" {
 }
 
 test "a page is astray if it lacks the last record, and the cursor's number has been used again" {
-  expect is_astray(saved_of([1, 2]), page_of([], newest: 65_537))
-  expect is_astray(saved_of([1, 9]), page_of([65_538], newest: 65_540))
-  expect not is_astray(saved_of([1, 2]), page_of([2, 3], newest: 65_537))
-  expect not is_astray(saved_of([1, 2]), page_of([3, 4], newest: 65_536))
-  expect not is_astray(saved_of([2]), page_of([], newest: 65_537))
+  expect is_astray(archive_of_counts([1, 2]), page_of([], newest: 65_537))
+  expect is_astray(archive_of_counts([1, 9]), page_of([65_538], newest: 65_540))
+  expect not is_astray(archive_of_counts([1, 2]), page_of([2, 3], newest: 65_537))
+  expect not is_astray(archive_of_counts([1, 2]), page_of([3, 4], newest: 65_536))
+  expect not is_astray(archive_of_counts([2]), page_of([], newest: 65_537))
 }
 
 test "after a page that was astray, the goal is still that page's newest" {
-  pager = resume(saved_of([1, 9]), page_of([9, 10], newest: 65_542), u16(4))
+  pager = resume(archive_of_counts([1, 9]), page_of([9, 10], newest: 65_542), u16(4))
   expect pager.goal == 65_540 and pager.cursor() == 10
 }

@@ -1,13 +1,8 @@
 import ./archive { Record }
-
-fn archive_of(records: [Record]) -> Archive {
-  var archive = Archive.new()
-  for record in records { archive.add(record) }
-  archive
-}
+import ./sample_archives { archive_of_records }
 
 test "the archive has a line for each record, and the summary a range for each gap" {
-  archive = archive_of([
+  archive = archive_of_records([
     Record { sequence: 65_534, event: "boot" },
     Record { sequence: 65_538, event: "two\nlines" },
     Record { sequence: 65_540, event: "" },
@@ -31,12 +26,14 @@ test "an empty archive has no lines, and still has a summary" {
 
 test "any event reads back from its line" (events: List<Text>) {
   records = List.filled_by(events.size, i => Record { sequence: i, event: events[i] })
-  lines = archive_lines(archive_of(records)).lines().map(line => json.decode_strict<Head>(line))
+  lines =
+    archive_lines(archive_of_records(records)).lines().map(line => json.decode_strict<Head>(line))
   expect lines.map(head => Record { sequence: head.sequence, event: head.event }) == records
 }
 
 test "an unfinished read is marked in its summary and its receipt" {
-  archive = archive_of([Record { sequence: 1, event: "a" }, Record { sequence: 3, event: "b" }])
+  archive =
+    archive_of_records([Record { sequence: 1, event: "a" }, Record { sequence: 3, event: "b" }])
   reading = Reading { archive, is_finished: false }
   expect summary_json(reading)
     == `{"records":2,"missing":1,"overwritten":[{"first":2,"last":2,"size":1}],"partial":true}`

@@ -1,27 +1,25 @@
 import system { FakeDisk }
 import tasks
 import ./fields { Fields }
+import ./sample_archives { archive_of_records }
 
 with Fs, Disk, FileInfo, FileControl = FakeDisk.new()
 
-fn archive_of(size: Int) -> Archive {
-  var archive = Archive.new()
-  for i in 0..size {
-    archive.add(Record { sequence: 65_534 + 2 * i, event: "event {i}" })
-  }
-
-  archive
+// The first `size` records of a log that rolls over, and has a gap after each.
+fn first_records(size: Int) -> Archive {
+  records = List.filled_by(size, i => Record { sequence: 65_534 + 2 * i, event: "event {i}" })
+  archive_of_records(records)
 }
 
 fn reading_of(size: Int, is_finished: Bool) -> Reading {
-  Reading { archive: archive_of(size), is_finished }
+  Reading { archive: first_records(size), is_finished }
 }
 
 // Does what one run would, whose pages bring the archive to these sizes.
 fn save_pages(sizes: [Int], reaches_end: Bool) {
   var (writer, _) = open("f")
   for i, size in sizes {
-    writer.save(archive_of(size), reaches_end and i == sizes.size - 1)
+    writer.save(first_records(size), reaches_end and i == sizes.size - 1)
   }
 }
 
@@ -29,7 +27,7 @@ test "a file holds every page of every run, and is finished once one reaches its
   save_pages([], false)
   expect load("f") == reading_of(0, false)
   save_pages([2, 4], false)
-  expect load("f") == reading_of(4, false) and open("f").1 == archive_of(4)
+  expect load("f") == reading_of(4, false) and open("f").1 == first_records(4)
   save_pages([4, 4], true)
   expect load("f") == reading_of(4, true)
   save_pages([5], false)
@@ -124,10 +122,10 @@ test "a read waits for an upload that's loading the file" {
 
 test "a later read goes on from the pages of one that failed" {
   var (writer, held) = open("f")
-  writer.save(archive_of(2), false)
+  writer.save(first_records(2), false)
   bytes = io.read("f")
   writer.refresh(edit held)
-  expect held == archive_of(2) and io.read("f") == bytes
+  expect held == first_records(2) and io.read("f") == bytes
 }
 
 test "a later read can save again, after a write fails and even its cleanup does" {
@@ -143,7 +141,7 @@ test "a later read can save again, after a write fails and even its cleanup does
   faults: List<Int> = [each(0..8), each(0..3)]
   Fs.failing_changes = faults
   for next in [4, 400] {
-    writer.save(archive_of(next), false) catch _ { break }
+    writer.save(first_records(next), false) catch _ { break }
     size = next
   }
 
@@ -157,9 +155,9 @@ test "a later read can save again, after a write fails and even its cleanup does
   }
 
   writer.refresh(edit held)
-  expect held == archive_of(size)
+  expect held == first_records(size)
 
-  writer.save(archive_of(401), true)
+  writer.save(first_records(401), true)
   _ = take writer
   Disk.restart(each(0..4))
   expect load("f") == reading_of(401, true)
@@ -175,25 +173,25 @@ test "a change to any byte is found, even in a torn page, and not once it's undo
   save_pages([2, 4], true)
   _ = Fs.files["f"].pop()
   var (writer, held) = open("f")
-  if each(false, true) { writer.save(archive_of(3), false) }
+  if each(false, true) { writer.save(first_records(3), false) }
   writer.refresh(edit held)
 
   at = each(0..io.read("f").size)
   Fs.files["f"][at] ^= 1
   changed = io.read("f")
-  expect writer.save(archive_of(5), true) fails BadFile { name: "f", problem: :changed }
+  expect writer.save(first_records(5), true) fails BadFile { name: "f", problem: :changed }
   expect writer.refresh(edit held) fails BadFile { name: "f", problem: :changed }
   expect io.read("f") == changed
 
   Fs.files["f"][at] ^= 1
   writer.refresh(edit held)
-  writer.save(archive_of(5), true)
+  writer.save(first_records(5), true)
   writer.check()
 }
 
 test "a later read doesn't go on from pages that have been damaged since they were saved" {
   var (writer, held) = open("f")
-  for size in [2, 4] { writer.save(archive_of(size), false) }
+  for size in [2, 4] { writer.save(first_records(size), false) }
   at = each(0, 60, io.read("f").size - 1)
   Fs.files["f"][at] ^= 1
   expect writer.refresh(edit held) fails BadFile { .. }
