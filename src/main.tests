@@ -18,10 +18,8 @@ data Upload { case_id: Text, summary: Text, archive: Text }
 // By default, the log rolls over, and two records are overwritten after the first page.
 shared type Services {
   flash: Flash = Flash { oldest: 65_533, size: 5, page_size: 2, overlap: 1, writes: [4] },
-  device_replies: List<FakeResponse> = [],  // for the next requests in turn, in place of the flash
+  device_replies: List<FakeResponse?> = [],  // for the next requests. The flash serves the others
   device_calls: List<Moment> = [],
-  outage: (Int, FakeResponse)? = none,          // a cursor, and the reply that it always gets
-  odd_replies: Map<Int, FakeResponse> = Map(),  // by the request's number, counting from 1
   latest_cursor: Int? = none,
   uploads: Map<Text, Upload> = Map(),     // by idempotency key
   desk_replies: List<FakeResponse> = [],  // for the next uploads in turn. Each later one gets a 201
@@ -33,12 +31,12 @@ Services is Peers {
     if request.peer == "device" {
       expect request.route == ["GET", "log"] and request.header("authorization") is none
       @device_calls.push(request.at)
-      if not @device_replies.is_empty() { return @device_replies.remove(0) }
-      if @odd_replies.get(@device_calls.size) is some(reply) { return copy reply }
+      if not @device_replies.is_empty() and @device_replies.remove(0) is some(reply) {
+        return reply
+      }
 
       after = request.query.get("after")?.to_int()
       if after is not none { @latest_cursor = after }
-      if @outage is some((cursor, reply)) and after == cursor { return copy reply }
       return FakeResponse { body: @flash.serve(after) }
     }
 
@@ -56,6 +54,18 @@ Services is Peers {
 }
 
 with Peers = Services {}
+
+// Has the device give these replies in turn, in place of its pages, once it has had `after` more
+// requests.
+fn script_device(replies: [FakeResponse], after: Size = 0) {
+  for i, reply in replies {
+    Peers.device_replies.grow_to(after + i + 1, none)
+    Peers.device_replies[after + i] = reply
+  }
+}
+
+// Fails all five tries of one page.
+fn outage() -> List<FakeResponse> { List.filled(5, FakeResponse { status: 503 }) }
 
 fn read_upload(request: PeerRequest) -> Upload {
   form = multipart.read_with_files(request.header("content-type"), request.body)
@@ -107,7 +117,7 @@ test "an empty log is uploaded as an empty archive"
 
 // Has the device serve a log of one page, which is asked for twice.
 fn set_log(page: [u8]) {
-  Peers.device_replies = List.filled(2, FakeResponse { binary_body: copy page })
+  script_device(List.filled(2, FakeResponse { binary_body: copy page }))
 }
 
 fn archived_lines() -> List<Text> {
@@ -141,16 +151,17 @@ fn pages_with(sixth_event: Str, eighth_note: Str) -> List<FakeResponse> {
 
 test "raw control bytes in a record's texts are kept, and so are the later records" {
   with_services(() => {
-    Peers.device_replies = pages_with("e65\u{0}\u{0}535", "a\tb\nc")
+    var pages = pages_with("e65\u{0}\u{0}535", "a\tb\nc")
     if each(false, true) {
       // The last page repeats both records, with escapes.
-      Peers.device_replies[3].body = Peers.device_replies[3].body.replace(
+      pages[3].body = pages[3].body.replace(
         `"records":[`,
         `"records":[{"seq":65535,"event":"e65\u0000\u0000535"},{"seq":0,"event":"event 65536"},`
           + `{"seq":1,"event":"event 65537","note":"a\tb\nc"},`,
       )
     }
 
+    script_device(pages)
     run = if each(false, true) {
       expect save().exit_code == 0
       run_command("--file F C-1")
@@ -168,8 +179,9 @@ test "raw control bytes in a record's texts are kept, and so are the later recor
 
 test "a raw NUL between two records exits with 1, and nothing is uploaded" {
   with_services(() => {
-    Peers.device_replies = pages_with("a", "b")
-    Peers.device_replies[2].body = Peers.device_replies[2].body.replace(`"a"},`, "\"a\"\}\u{0}")
+    var pages = pages_with("a", "b")
+    pages[2].body = pages[2].body.replace(`"a"},`, "\"a\"\}\u{0}")
+    script_device(pages)
     expect page_and_upload().exit_code == 1 and Peers.uploads.is_empty()
   })
 }
@@ -209,9 +221,10 @@ test "a repeat may be spaced and ordered differently, but has to have the same f
     (`{"seq":1,"event":"a","x":1,"y":2,"z":null}`, false),
   )
   with_services(() => {
-    for record in [`{"seq":1,"event":"a","x":1,"y":2}`, repeat] {
-      Peers.device_replies.push(FakeResponse { body: `{"newest":1,"records":[` + record + `]}` })
-    }
+    records = [`{"seq":1,"event":"a","x":1,"y":2}`, repeat]
+    script_device(records.map(text => FakeResponse {
+      body: `{"newest":1,"records":[` + text + `]}`,
+    }))
 
     exit_code = page_and_upload().exit_code
     if is_same {
@@ -257,7 +270,7 @@ test "a desk at a plain http address is blamed on DESK_URL" {
 test "a device that redirects isn't followed, and the message says so" {
   status = each(302, 301, 303, 307, 308)
   with_services(() => {
-    Peers.device_replies.push(FakeResponse { status, headers: [("location", "/log")] })
+    script_device([FakeResponse { status, headers: [("location", "/log")] }])
     run = page_and_upload()
     expect run.exit_code == 1 and Peers.device_calls.size == 1 and Peers.uploads.is_empty()
     expect run.stderr.ends_with(": the device answered {status}, and redirects aren't followed\n")
@@ -443,7 +456,7 @@ test "whatever status the device or the desk gives, the message is in a technici
   status = each(each(200..=208), each(300..=308), each(400..=431), each(500..=511))
   replies = List.filled(5, FakeResponse { status, headers: [("location", "/elsewhere")] })
   with_services(() => {
-    if each(true, false) { Peers.device_replies = replies } else { Peers.desk_replies = replies }
+    if each(true, false) { script_device(replies) } else { Peers.desk_replies = replies }
     expect_plain_words(page_and_upload())
   })
 }
@@ -458,7 +471,7 @@ test "whatever makes a page unusable, the message is in a technician's words" {
   }
 
   with_services(() => {
-    Peers.device_replies = List.filled(5, reply)
+    script_device(List.filled(5, reply))
     run = page_and_upload()
     expect run.exit_code == 1
     expect_plain_words(run)
@@ -508,9 +521,8 @@ fn last_upload() -> Upload {
 
 // Leaves F with the first 8 of the twelve records.
 fn save_eight() {
-  Peers.outage = (1, FakeResponse { status: 503 })
+  script_device(outage(), after: 3)
   expect save().exit_code == 1
-  Peers.outage = none
 }
 
 test "a wrong mix of options, or a file that can't be used, exits with 2 before any request" {
@@ -604,11 +616,11 @@ test "a read that stops is only uploaded as partial, and goes on later"
     with Peers = twelve_records() {
   with_services(() => {
     if each(true, false) {
-      Peers.outage = (1, FakeResponse { status: 503 })
+      script_device(outage(), after: 3)
       run = run_command(read_command("C-1"))
       expect run.exit_code == 1 and run.stdout == "" and run.stderr.contains(`"F" holds 8 records`)
     } else {
-      Peers.outage = (1, FakeResponse { delay_ms: 9000 })
+      script_device([FakeResponse { delay_ms: 9000 }], after: 3)
       process = start_command(read_command("C-1"))
       expect becomes_true(5s, () => Peers.device_calls.size == 4)
       process.signal(:kill)
@@ -623,7 +635,6 @@ test "a read that stops is only uploaded as partial, and goes on later"
     expect last_upload().summary == `{"records":8,"missing":0,"overwritten":[],"partial":true}`
     expect last_upload().archive == lines_for(65_530, 65_538)
 
-    Peers.outage = none
     Peers.flash.write(6)
     expect run_command(read_command("C-1")) == printed("Uploaded 18 records, with no gaps.")
     expect Peers.uploads.size == 2 and last_upload().archive == lines_for(65_530, 65_548)
@@ -742,8 +753,8 @@ test "a finished file is only unfinished once a later read adds to it"
   with_services(() => {
     expect save().exit_code == 0
     Peers.flash.write(6)
-    (cursor, expected) = each((4, (12, false)), (8, (15, true)))
-    Peers.outage = (cursor, FakeResponse { status: 503 })
+    (good_pages, expected) = each((0, (12, false)), (2, (15, true)))
+    script_device(outage(), after: good_pages)
     expect save().exit_code == 1 and upload_as_it_is() == expected
   })
 }
@@ -761,10 +772,9 @@ test "gaps from every run are counted, and a read goes on from just after one"
     with Peers = twelve_records() {
   with_services(() => {
     Peers.flash = Flash { ..Peers.flash, page_size: 1, writes: [0, 3] }
-    Peers.outage = (65_533, FakeResponse { status: 503 })
+    script_device(outage(), after: 3)
     expect save().exit_code == 1
 
-    Peers.outage = none
     Peers.flash.writes = [0, 2]
     expect save() == printed("Saved 12 records, with 3 records overwritten in 2 gaps.")
     expect run_command("--file F C-1").exit_code == 0
@@ -777,7 +787,7 @@ test "gaps from every run are counted, and a read goes on from just after one"
 test "a file that's being read into is refused, and one that's being uploaded isn't"
     with Peers = twelve_records() {
   with_services(() => {
-    Peers.outage = (1, FakeResponse { delay_ms: 9000 })
+    script_device([FakeResponse { delay_ms: 9000 }], after: 3)
     reader = start_command(read_command())
     expect becomes_true(5s, () => Peers.device_calls.size == 4)
     saved = read_file_bytes("F")
@@ -788,7 +798,6 @@ test "a file that's being read into is refused, and one that's being uploaded is
       and read_file_bytes("F") == saved
 
     reader.signal(:kill)
-    Peers.outage = none
     Peers.desk_replies.push(FakeResponse { status: 201, delay_ms: 30_000 })
     uploader = start_command("--file F --partial C-1")
     expect becomes_true(5s, () => Peers.upload_tries == 1)
@@ -866,7 +875,7 @@ test "a read that fails is reported, and the next is still made" with Peers = tw
   with_services(() => {
     run = read_three_times(number => {
       Peers.flash.write(5)
-      if number == 1 { Peers.device_replies.push(FakeResponse { status: 404 }) }
+      if number == 1 { script_device([FakeResponse { status: 404 }]) }
     })
 
     expect run.exit_code == 0
@@ -919,7 +928,7 @@ test "each read has one receipt, with or without a case" with Peers = twelve_rec
 test "a slow read is followed at once, and the rest are neither skipped nor bunched up"
     with Peers = twelve_records() {
   with_services(() => {
-    Peers.odd_replies[2] = FakeResponse { status: 404, delay_ms: 7000 }
+    script_device([FakeResponse { status: 404, delay_ms: 7000 }], after: 1)
     start = Clock.now()
     expect run_command(repeated("--reads 4 --every 2s")).stdout == receipts("Saved", [12, 12, 12])
     expect_bursts(start, [0, 7, 9, 11])
@@ -929,12 +938,13 @@ test "a slow read is followed at once, and the rest are neither skipped nor bunc
 test "a wait that the device asks for at the end of one read holds for the next"
     with Peers = Services { flash: Flash { oldest: 0, size: 0 } } {
   with_services(() => {
-    Peers.odd_replies[1] = FakeResponse {
+    reply = FakeResponse {
       status: each(200, 404),
       headers: [("retry-after", "60")],
       body: `{"newest":null,"records":[]}`,
     }
 
+    script_device([reply])
     start = Clock.now()
     expect run_command(repeated("--reads 2 --every 2s")).exit_code == 0
     expect_bursts(start, [0, 60])
@@ -952,7 +962,7 @@ test "--interval holds between reads, however often they're due" with Peers = tw
 test "the pages of a read that failed are kept, though the log has lost them by the next"
     with Peers = twelve_records() {
   with_services(() => {
-    Peers.odd_replies[4] = FakeResponse { status: 404 }
+    script_device([FakeResponse { status: 404 }], after: 3)
     run = read_three_times(number => {
       expect run_command("--file F --partial C-1").exit_code == 2
       if number == 1 { Peers.flash.write(7) }
@@ -994,10 +1004,7 @@ fn touch() {
 
 // Returns a saved read of a device like `twelve_records`, which has other events.
 fn look_alike_file() -> List<u8> {
-  for page in twelve_pages() {
-    Peers.device_replies.push(FakeResponse { body: page.replace("event ", "xvent ") })
-  }
-
+  script_device(twelve_pages().map(page => FakeResponse { body: page.replace("event ", "xvent ") }))
   expect run_command("--device {peer_address("device")} --file G").exit_code == 0
   read_file_bytes("G") else panic("it was saved")
 }
@@ -1039,7 +1046,7 @@ test "a file that's removed or emptied during a read that finds nothing new isn'
   with_services(() => {
     expect save().exit_code == 0
     Peers.device_calls.clear()
-    Peers.odd_replies[1] = FakeResponse { body: Peers.flash.serve(4), delay_ms: 1000 }
+    script_device([FakeResponse { body: Peers.flash.serve(4), delay_ms: 1000 }])
     process = start_command(repeated(each("", "C-1")))
     expect becomes_true(1s, () => Peers.device_calls.size == 1)
     overwrite(if each(true, false) { none } else { List<u8>() })
@@ -1084,12 +1091,15 @@ test "the desk gets just what all the reads accepted, whenever the device writes
 ) with Peers = twelve_records() {
   with_services(() => {
     Peers.flash = Flash { ..Peers.flash, page_size, writes: writes.map(count => count else 0) }
-    for number in failures { Peers.odd_replies[number] = FakeResponse { status: 404 } }
+    for number in failures {
+      script_device([FakeResponse { status: 404 }], after: number - 1)
+    }
 
     run = run_command(repeated("--reads {reads} --every 15m C-1"))
     expect run.stdout.count("Saved") + run.stderr.lines().size == reads
     is_record_lost = run.stderr.contains("read into a new file")
-    has_last_read_failed = is_record_lost or Peers.odd_replies.has(Peers.device_calls.size)
+    requests = Peers.device_calls.size
+    has_last_read_failed = is_record_lost or failures.any(number => number == requests)
     expect run.exit_code == if has_last_read_failed { 1 } else { 0 }
     expect Peers.upload_tries == if has_last_read_failed { 0 } else { 1 }
 
@@ -1179,7 +1189,9 @@ fn expect_true_receipts(
   with_services(() => {
     prepare(first)
     Peers.flash.room = 6
-    if device_fails_at is some(number) { Peers.odd_replies[number] = FakeResponse { status: 404 } }
+    if device_fails_at is some(number) {
+      script_device([FakeResponse { status: 404 }], after: number - 1)
+    }
 
     process = start_command(read_command("--reads 5 --every 5s C-1"))
     var ended = 0, is_between_reads = false
