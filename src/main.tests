@@ -169,7 +169,7 @@ test "raw control bytes in a record's texts are kept, and so are the later recor
       page_and_upload()
     }
 
-    expect run == printed("Uploaded 12 records, with no gaps.")
+    expect run == CommandResult { stdout: receipts(uploaded: 12) }
     expect last_upload().archive
       == lines_for(65_530, 65_542)
         .replace(`"event 65535"`, `"e65\u0000\u0000535"`)
@@ -507,8 +507,6 @@ fn read_command(rest: Str = "") -> Text { "--device {peer_address("device")} --f
 // Reads into F, with no desk settings.
 fn save() -> CommandResult { run_command("DESK_URL= DESK_TOKEN= {read_command()}") }
 
-fn printed(line: Str) -> CommandResult { CommandResult { stdout: "{line}\n" } }
-
 fn lines_for(from: Int, to: Int) -> Text {
   List
     .filled_by(to - from, i => "\{\"sequence\":{from + i},\"event\":\"{event_of(from + i)}\"\}\n")
@@ -517,12 +515,6 @@ fn lines_for(from: Int, to: Int) -> Text {
 
 fn last_upload() -> Upload {
   Peers.uploads.values().last() else panic("there's an upload")
-}
-
-// Leaves F with the first 8 of the twelve records.
-fn save_eight() {
-  script_device(outage(), after: 3)
-  expect save().exit_code == 1
 }
 
 test "a wrong mix of options, or a file that can't be used, exits with 2 before any request" {
@@ -590,12 +582,12 @@ test "with repeated reads, a file that's bad from the start exits with 2, and no
 
 test "a saved read is uploaded later, with one key for each case" with Peers = twelve_records() {
   with_services(() => {
-    expect save() == printed("Saved 12 records, with no gaps.")
+    expect save() == CommandResult { stdout: receipts(saved: [12]) }
     saved = read_file_bytes("F")
 
     Peers.desk_replies = List.filled(5, FakeResponse { status: 0 })
     expect run_command("--file F C-1").exit_code == 4
-    uploaded = printed("Uploaded 12 records, with no gaps.")
+    uploaded = CommandResult { stdout: receipts(uploaded: 12) }
     for command in ["--file F C-1", "--file F --partial C-1", read_command("C-1")] {
       expect run_command(command) == uploaded
     }
@@ -631,12 +623,12 @@ test "a read that stops is only uploaded as partial, and goes on later"
     expect Peers.upload_tries == 0
 
     expect run_command("--file F --partial C-1")
-      == printed("Uploaded 8 records, with no gaps. The read is unfinished.")
+      == CommandResult { stdout: "Uploaded 8 records, with no gaps. The read is unfinished.\n" }
     expect last_upload().summary == `{"records":8,"missing":0,"overwritten":[],"partial":true}`
     expect last_upload().archive == lines_for(65_530, 65_538)
 
     Peers.flash.write(6)
-    expect run_command(read_command("C-1")) == printed("Uploaded 18 records, with no gaps.")
+    expect run_command(read_command("C-1")) == CommandResult { stdout: receipts(uploaded: 18) }
     expect Peers.uploads.size == 2 and last_upload().archive == lines_for(65_530, 65_548)
     expect last_upload().summary == `{"records":18,"missing":0,"overwritten":[]}`
   })
@@ -644,16 +636,16 @@ test "a read that stops is only uploaded as partial, and goes on later"
 
 test "a read goes on from a last record that's now the oldest" with Peers = twelve_records() {
   with_services(() => {
-    save_eight()
+    prepare(:unfinished)
     Peers.flash.write(7)
-    expect save() == printed("Saved 19 records, with no gaps.")
+    expect save() == CommandResult { stdout: receipts(saved: [19]) }
   })
 }
 
 test "a log without the file's last record leaves the file unchanged"
     with Peers = twelve_records() {
   with_services(() => {
-    save_eight()
+    prepare(:unfinished)
     saved = read_file_bytes("F")
     match each(0..3) {
       0 => Peers.flash.write(8)
@@ -673,12 +665,12 @@ test "a finished file is brought up to date, however much the device has written
     } {
   set_time_limit(120s)
   with_services(() => {
-    expect save() == printed("Saved 40,000 records, with no gaps.")
+    expect save() == CommandResult { stdout: receipts(saved: [40_000]) }
     Peers.flash.write(60_000)
     Peers.device_calls.clear()
-    expect save() == printed("Saved 100,000 records, with no gaps.")
-      and Peers.device_calls.size < 70
-    expect save() == printed("Saved 100,000 records, with no gaps.")
+    expect save() == CommandResult { stdout: receipts(saved: [100_000]) }
+    expect Peers.device_calls.size < 70
+    expect save() == CommandResult { stdout: receipts(saved: [100_000]) }
 
     expect run_command("--file F C-1").exit_code == 0
     expect last_upload().archive == lines_for(0, 100_000)
@@ -700,11 +692,8 @@ test "however a read is stopped, the file keeps its pages, and can be resumed"
   with_services(() => {
     // There may be no file yet, or one that's cut short within its second page.
     if each(false, true) {
-      save_eight()
-      saved = read_file_bytes("F") else panic("it was saved")
-      write_file("F", saved[..saved.size - 9])
+      prepare(:torn)
       power_loss()
-      Peers.latest_cursor = none
     }
 
     run = simulate(() => save())
@@ -718,7 +707,7 @@ test "however a read is stopped, the file keeps its pages, and can be resumed"
       if run.exit_code == 0 { expect not is_partial }
     }
 
-    expect save() == printed("Saved 12 records, with no gaps.")
+    expect save() == CommandResult { stdout: receipts(saved: [12]) }
     power_loss()
     expect upload_as_it_is() == (12, false)
   })
@@ -762,9 +751,11 @@ test "a finished file is only unfinished once a later read adds to it"
 test "an empty log makes a finished file, which a later read starts afresh"
     with Peers = Services { flash: Flash { oldest: 65_530, size: 0, room: 9 } } {
   with_services(() => {
-    expect save() == printed("Saved 0 records, with no gaps.") and upload_as_it_is() == (0, false)
+    expect save() == CommandResult { stdout: receipts(saved: [0]) }
+      and upload_as_it_is() == (0, false)
     Peers.flash.write(5)
-    expect save() == printed("Saved 5 records, with no gaps.") and upload_as_it_is() == (5, false)
+    expect save() == CommandResult { stdout: receipts(saved: [5]) }
+      and upload_as_it_is() == (5, false)
   })
 }
 
@@ -776,7 +767,8 @@ test "gaps from every run are counted, and a read goes on from just after one"
     expect save().exit_code == 1
 
     Peers.flash.writes = [0, 2]
-    expect save() == printed("Saved 12 records, with 3 records overwritten in 2 gaps.")
+    expect save()
+      == CommandResult { stdout: "Saved 12 records, with 3 records overwritten in 2 gaps.\n" }
     expect run_command("--file F C-1").exit_code == 0
     expect last_upload().archive
       == lines_for(65_530, 65_531) + lines_for(65_533, 65_534) + lines_for(65_535, 65_545)
@@ -801,14 +793,14 @@ test "a file that's being read into is refused, and one that's being uploaded is
     Peers.desk_replies.push(FakeResponse { status: 201, delay_ms: 30_000 })
     uploader = start_command("--file F --partial C-1")
     expect becomes_true(5s, () => Peers.upload_tries == 1)
-    expect save() == printed("Saved 12 records, with no gaps.")
+    expect save() == CommandResult { stdout: receipts(saved: [12]) }
     expect uploader.wait_for_exit(1m) == 0 and last_upload().archive == lines_for(65_530, 65_538)
   })
 }
 
 test "two reads and an upload can use one file at once" with Peers = twelve_records() {
   with_services(() => {
-    if each(false, true) { save_eight() }
+    if each(false, true) { prepare(:unfinished) }
     commands = [read_command(), read_command(), "--file F C-1"]
     upload_delay = each(0s, 2s, 10s)
     runs = simulate(only: [], () => tasks.map_index(3, i => {
@@ -828,8 +820,11 @@ test "two reads and an upload can use one file at once" with Peers = twelve_reco
 
 fn repeated(rest: Str) -> Text { read_command("--interval 10ms {rest}") }
 
-fn receipts(verb: Str, sizes: [Int]) -> Text {
-  sizes.map(size => "{verb} {size} records, with no gaps.\n").join("")
+// What a run prints when it saves and then uploads these numbers of records, with no gaps.
+fn receipts(saved: [Int] = [], uploaded: Int? = none) -> Text {
+  var lines = saved.map(size => "Saved {size.with_commas()}")
+  if uploaded is some(size) { lines.push("Uploaded {size.with_commas()}") }
+  lines.map(line => "{line} records, with no gaps.\n").join("")
 }
 
 // Makes three reads, 2 s apart, and then an upload. `after_read` is called halfway through each
@@ -861,8 +856,7 @@ test "repeated reads keep a file up to date, and it's then uploaded once"
   with_services(() => {
     start = Clock.now()
     run = read_three_times(_ => Peers.flash.write(10))
-    expect run
-      == CommandResult { stdout: receipts("Saved", [12, 22, 32]) + receipts("Uploaded", [32]) }
+    expect run == CommandResult { stdout: receipts(saved: [12, 22, 32], uploaded: 32) }
     expect_bursts(start, [0, 2, 4])
     expect Peers.upload_tries == 1 and last_upload().archive == lines_for(65_530, 65_562)
 
@@ -879,7 +873,7 @@ test "a read that fails is reported, and the next is still made" with Peers = tw
     })
 
     expect run.exit_code == 0
-    expect run.stdout == receipts("Saved", [12, 22]) + receipts("Uploaded", [22])
+    expect run.stdout == receipts(saved: [12, 22], uploaded: 22)
     expect run.stderr.lines().size == 1 and run.stderr.contains(`"F" holds 12 records`)
     expect last_upload().archive == lines_for(65_530, 65_552)
   })
@@ -888,10 +882,10 @@ test "a read that fails is reported, and the next is still made" with Peers = tw
 test "if the last read fails, nothing is uploaded" with Peers = twelve_records() {
   with_services(() => {
     run = read_three_times(number => Peers.flash.write(if number == 1 { 10 } else { 12 }))
-    expect run.exit_code == 1 and run.stdout == receipts("Saved", [12, 22])
+    expect run.exit_code == 1 and run.stdout == receipts(saved: [12, 22])
     expect run.stderr.lines().size == 1 and run.stderr.contains("read into a new file")
     expect Peers.upload_tries == 0
-    expect run_command("--file F C-1") == printed("Uploaded 22 records, with no gaps.")
+    expect run_command("--file F C-1") == CommandResult { stdout: receipts(uploaded: 22) }
   })
 }
 
@@ -899,7 +893,7 @@ test "a run holds its file between reads, and leaves it as it was if it's stoppe
     with Peers = twelve_records() {
   with_services(() => {
     reader = start_command("DESK_URL= DESK_TOKEN= {repeated("--reads 2 --every 1h")}")
-    expect becomes_true(2s, () => reader.stdout() == receipts("Saved", [12]))
+    expect becomes_true(2s, () => reader.stdout() == receipts(saved: [12]))
     saved = read_file_bytes("F")
     Peers.flash.write(3)
     for command in ["--file F C-1", read_command()] {
@@ -909,14 +903,14 @@ test "a run holds its file between reads, and leaves it as it was if it's stoppe
 
     if each(true, false) { reader.signal(each(:kill, :int, :term)) } else { power_loss() }
     expect reader.wait_for_exit(1s) is not none and read_file_bytes("F") == saved
-    expect run_command("--file F C-1") == printed("Uploaded 12 records, with no gaps.")
+    expect run_command("--file F C-1") == CommandResult { stdout: receipts(uploaded: 12) }
   })
 }
 
 test "each read has one receipt, with or without a case" with Peers = twelve_records() {
   with_services(() => {
     reads = each(1, 2)
-    saved = receipts("Saved", List.filled(reads, 12))
+    saved = receipts(saved: List.filled(reads, 12))
     expect run_command(repeated("--reads {reads} --every 1s")) == CommandResult { stdout: saved }
 
     Peers.desk_replies.push(FakeResponse { status: 413 })
@@ -930,7 +924,7 @@ test "a slow read is followed at once, and the rest are neither skipped nor bunc
   with_services(() => {
     script_device([FakeResponse { status: 404, delay_ms: 7000 }], after: 1)
     start = Clock.now()
-    expect run_command(repeated("--reads 4 --every 2s")).stdout == receipts("Saved", [12, 12, 12])
+    expect run_command(repeated("--reads 4 --every 2s")).stdout == receipts(saved: [12, 12, 12])
     expect_bursts(start, [0, 7, 9, 11])
   })
 }
@@ -969,7 +963,7 @@ test "the pages of a read that failed are kept, though the log has lost them by 
     })
 
     expect run.exit_code == 0 and run.stderr.contains(`"F" holds 8 records`)
-    expect run.stdout == receipts("Saved", [19, 19]) + receipts("Uploaded", [19])
+    expect run.stdout == receipts(saved: [19, 19], uploaded: 19)
     expect last_upload().archive == lines_for(65_530, 65_549)
   })
 }
@@ -982,7 +976,7 @@ test "a disk that fails for one read can be written to by the next" with Peers =
       set_disk_fault(if number == 1 { fault } else { :ok })
     })
 
-    expect run.stdout == receipts("Saved", [12, 22]) + receipts("Uploaded", [22])
+    expect run.stdout == receipts(saved: [12, 22], uploaded: 22)
     expect run.exit_code == 0 and run.stderr.contains(`"F" holds 12 records`)
     power_loss()
     expect upload_as_it_is() == (22, false)
@@ -1033,7 +1027,7 @@ test "a file that's changed or removed between reads isn't called saved, or writ
 
     expect run == CommandResult {
       exit_code: 1,
-      stdout: receipts("Saved", [12]),
+      stdout: receipts(saved: [12]),
       stderr: changed_message.repeat(2),
     }
 
@@ -1064,8 +1058,7 @@ test "a file that's only touched is still read into" with Peers = twelve_records
       Peers.flash.write(10)
     })
 
-    expect run
-      == CommandResult { stdout: receipts("Saved", [12, 22, 22]) + receipts("Uploaded", [22]) }
+    expect run == CommandResult { stdout: receipts(saved: [12, 22, 22], uploaded: 22) }
   })
 }
 
@@ -1074,8 +1067,8 @@ test "a run lets go of its file before it uploads" with Peers = twelve_records()
     Peers.desk_replies.push(FakeResponse { status: 201, delay_ms: 30_000 })
     uploader = start_command(repeated("--reads 2 --every 1s C-1"))
     expect becomes_true(5s, () => Peers.upload_tries == 1)
-    expect uploader.stdout() == receipts("Saved", [12, 12])
-    expect save() == printed("Saved 12 records, with no gaps.")
+    expect uploader.stdout() == receipts(saved: [12, 12])
+    expect save() == CommandResult { stdout: receipts(saved: [12]) }
     expect uploader.wait_for_exit(1m) == 0
   })
 }
@@ -1165,14 +1158,26 @@ fn meddle(meddling: Meddling) {
 
 type FirstFile = missing | unfinished | torn | finished
 
+// Leaves F as an earlier read of the twelve records might have. An unfinished one has 8 of them,
+// and a torn one is cut short within the second of those two pages.
 fn prepare(first: FirstFile) {
-  if first is :unfinished | :torn { save_eight() }
-  if first is :finished { expect save().exit_code == 0 }
-  if first is :torn and read_file_bytes("F") is some(saved) {
-    write_file("F", saved[..saved.size - 9])
+  match first {
+    :missing => {}
+    :unfinished | :torn => {
+      script_device(outage(), after: 3)
+      expect save().exit_code == 1
+    }
+    :finished => expect save().exit_code == 0
   }
 
+  if first is :torn { tear_last_page() }
   Peers.device_calls.clear()
+  Peers.latest_cursor = none
+}
+
+fn tear_last_page() {
+  saved = read_file_bytes("F") else panic("it was saved")
+  write_file("F", saved[..saved.size - 9])
 }
 
 fn reads_ended(process: HostProcess) -> Int {
@@ -1210,7 +1215,7 @@ fn expect_true_receipts(
     if meddling is :touch | :link {
       size = Peers.flash.size
       expect exit_code == 0 and not process.stderr().contains("changed")
-      expect process.stdout().ends_with(receipts("Saved", [size]) + receipts("Uploaded", [size]))
+      expect process.stdout().ends_with(receipts(saved: [size], uploaded: size))
       expect upload_as_it_is() == (size, false)
     } else {
       expect exit_code == 1 and Peers.upload_tries == 0 and process.stdout() == stdout
