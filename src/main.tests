@@ -1,89 +1,30 @@
 // These tests run the real main against a fake device and a fake desk, on a simulated network.
 import file_details
 import json
-import multipart
 import system { FileTime }
 import tasks
 import server/scenarios {
-  CommandResult, DiskFault, HostProcess, main_host, FakeResponse, PeerRequest, Peers, becomes_true,
-  power_loss, set_disk_fault, peer_address, read_file_bytes, run_command, set_peer, start_command,
-  write_file,
+  CommandResult, DiskFault, FakeResponse, HostProcess, Peers, becomes_true, main_host, peer_address,
+  power_loss, read_file_bytes, run_command, set_disk_fault, set_peer, start_command, write_file,
 }
-import ./fake_flash { Flash, damaged_page, event_of }
+import ./fake_flash { Flash, damaged_page }
+import ./runs/commands {
+  FirstFile, expect_plain_words, page_and_upload, prepare, read_command, read_three_times, receipts,
+  repeated, save, upload_as_it_is,
+}
+import ./runs/services {
+  Services, Upload, archived_lines, expect_faithful, last_upload, lines_for, outage, script_device,
+  twelve_pages, twelve_records,
+}
 
 with scenarios
 
-data Upload { case_id: Text, summary: Text, archive: Text }
-
-// By default, the log rolls over, and two records are overwritten after the first page.
-shared type Services {
-  flash: Flash = Flash { oldest: 65_533, size: 5, page_size: 2, overlap: 1, writes: [4] },
-  device_replies: List<FakeResponse?> = [],  // for the next requests. The flash serves the others
-  device_calls: List<Moment> = [],
-  latest_cursor: Int? = none,
-  uploads: Map<Text, Upload> = Map(),     // by idempotency key
-  desk_replies: List<FakeResponse> = [],  // for the next uploads in turn. Each later one gets a 201
-  upload_tries: Int = 0,
-}
-
-Services is Peers {
-  fn respond(edit self, request: PeerRequest) -> FakeResponse {
-    if request.peer == "device" {
-      expect request.route == ["GET", "log"] and request.header("authorization") is none
-      @device_calls.push(request.at)
-      if not @device_replies.is_empty() and @device_replies.remove(0) is some(reply) {
-        return reply
-      }
-
-      after = request.query.get("after")?.to_int()
-      if after is not none { @latest_cursor = after }
-      return FakeResponse { body: @flash.serve(after) }
-    }
-
-    expect request.route == ["POST", "uploads"]
-    if request.header("authorization") != "Bearer placeholder-token" {
-      return FakeResponse { status: 401 }
-    }
-
-    key = request.header("idempotency-key") else panic("an upload has a key")
-    upload = read_upload(request) catch e { panic("an upload is a whole form") }
-    expect @uploads.get_or_insert(key, upload) == upload
-    @upload_tries += 1
-    if @desk_replies.is_empty() { FakeResponse { status: 201 } } else { @desk_replies.remove(0) }
-  }
-}
-
 with Peers = Services {}
-
-// Has the device give these replies in turn, in place of its pages, once it has had `after` more
-// requests.
-fn script_device(replies: [FakeResponse], after: Size = 0) {
-  for i, reply in replies {
-    Peers.device_replies.grow_to(after + i + 1, none)
-    Peers.device_replies[after + i] = reply
-  }
-}
-
-// Fails all five tries of one page.
-fn outage() -> List<FakeResponse> { List.filled(5, FakeResponse { status: 503 }) }
-
-fn read_upload(request: PeerRequest) -> Upload {
-  form = multipart.read_with_files(request.header("content-type"), request.body)
-  Upload {
-    case_id: form.fields.get("case") else panic("the form has a case"),
-    summary: form.file("summary")?.content.utf8_lossy() else panic("the form has a summary"),
-    archive: form.file("archive")?.content.utf8_lossy() else panic("the form has an archive"),
-  }
-}
 
 fn with_services(scene: fn()) {
   _ = peer_address("device")  // This creates the peer, so that a test can make it fail.
   variables: [Str] = ["DESK_URL={peer_address("desk")}", "DESK_TOKEN=placeholder-token"]
   scenarios.run(main, autostart: false, settings: variables, scene)
-}
-
-fn page_and_upload(before: Str = "", options: Str = "") -> CommandResult {
-  run_command("{before} --device {peer_address("device")} {options} C-1042")
 }
 
 test "the desk gets one form, with the archive and its gaps" {
@@ -120,10 +61,6 @@ fn set_log(page: [u8]) {
   script_device(List.filled(2, FakeResponse { binary_body: copy page }))
 }
 
-fn archived_lines() -> List<Text> {
-  Peers.uploads.values().flat_map(upload => upload.archive.lines().map(line => "{line}"))
-}
-
 test "a log with half-written records is uploaded" {
   with_services(() => {
     set_log(damaged_page())
@@ -131,13 +68,6 @@ test "a log with half-written records is uploaded" {
     expect archived_lines().map(line => json.parse(line).at("event").text())
       == ["boot", "volt\u{fffd}\u{fffd}", "caf\u{fffd}"]
   })
-}
-
-// The pages that a first read of `twelve_records` gets.
-fn twelve_pages() -> List<Text> {
-  var flash = twelve_records().flash
-  cursors: List<Int?> = [none, none, 65_533, 1]
-  cursors.map(after => flash.serve(after))
 }
 
 // Those pages, with these texts in two of the records.
@@ -395,31 +325,6 @@ test "a desk that asks for minutes of waiting ends the run" {
   })
 }
 
-// Checks an upload against the fake device's own counts, without any of the program's code.
-fn expect_faithful(upload: Upload) {
-  var counts = List<Int>()
-  for line in upload.archive.lines() {
-    record = json.parse(line)
-    count = record.at("sequence").int()
-    true_count = record.at("event").text().trim_prefix("event ").to_int() else panic("it's a count")
-    expect Peers.flash.served.has(true_count) and true_count % 65_536 == count % 65_536
-    counts.push(true_count)
-    expect true_count - counts[0] == count - counts[0] % 65_536
-  }
-
-  var gap_sizes = List<Int>()
-  for i in 1..counts.size {
-    expect counts[i] > counts[i - 1]
-    if counts[i] > counts[i - 1] + 1 { gap_sizes.push(counts[i] - counts[i - 1] - 1) }
-  }
-
-  summary = json.parse(upload.summary)
-  expect summary.at("overwritten").items().map(gap => gap.at("size").int()) == gap_sizes
-
-  // It isn't cut short: it spans at least all that the log held at the start.
-  expect counts[counts.size - 1] - counts[0] + 1 >= Peers.flash.size
-}
-
 test "whatever fails, the desk gets a true archive at most once, and the exit code is honest" {
   with_services(() => {
     run = simulate(() => page_and_upload())
@@ -441,15 +346,6 @@ test "two technicians can read one busy device at once"
     expect runs.all(run => run.exit_code == 0) and Peers.uploads.size == 2
     for _, upload in Peers.uploads { expect_faithful(upload) }
   })
-}
-
-// Expects that a run's last word has no name from the code, such as `max_body` or
-// `Request.timeout`.
-fn expect_plain_words(run: CommandResult) {
-  message = run.stderr.lines().last() else ""
-  for word in message.replace("DESK_URL", "").replace("DESK_TOKEN", "").words() {
-    expect not word.has('_') and not word.trim_suffix(".").has('.')
-  }
 }
 
 test "whatever status the device or the desk gives, the message is in a technician's words" {
@@ -497,24 +393,6 @@ test "a message about the desk's settings blames the one that's wrong, in a tech
     expect run.stderr.contains("DESK_URL") == not is_allowed
     expect_plain_words(run)
   })
-}
-
-// A full log of 12 records, numbered 65530 to 65535 and then 0 to 5, in pages of 4.
-fn twelve_records() -> Services { Services { flash: Flash { oldest: 65_530, size: 12 } } }
-
-fn read_command(rest: Str = "") -> Text { "--device {peer_address("device")} --file F {rest}" }
-
-// Reads into F, with no desk settings.
-fn save() -> CommandResult { run_command("DESK_URL= DESK_TOKEN= {read_command()}") }
-
-fn lines_for(from: Int, to: Int) -> Text {
-  List
-    .filled_by(to - from, i => "\{\"sequence\":{from + i},\"event\":\"{event_of(from + i)}\"\}\n")
-    .join("")
-}
-
-fn last_upload() -> Upload {
-  Peers.uploads.values().last() else panic("there's an upload")
 }
 
 test "a wrong mix of options, or a file that can't be used, exits with 2 before any request" {
@@ -678,14 +556,6 @@ test "a finished file is brought up to date, however much the device has written
   })
 }
 
-// Uploads F as it is, and returns how many records it has, and whether it's marked as partial.
-fn upload_as_it_is() -> (Int, Bool) {
-  expect run_command("--file F --partial C-{Peers.upload_tries}").exit_code == 0
-  size = last_upload().archive.lines().size
-  expect last_upload().archive == lines_for(65_530, 65_530 + size)
-  (size, last_upload().summary.contains(`"partial":true`))
-}
-
 test "however a read is stopped, the file keeps its pages, and can be resumed"
     with Peers = twelve_records() {
   set_time_limit(120s)
@@ -816,28 +686,6 @@ test "two reads and an upload can use one file at once" with Peers = twelve_reco
     for _, upload in Peers.uploads { expect upload.archive == lines_for(65_530, 65_542) }
     expect upload_as_it_is() == (12, false)
   })
-}
-
-fn repeated(rest: Str) -> Text { read_command("--interval 10ms {rest}") }
-
-// What a run prints when it saves and then uploads these numbers of records, with no gaps.
-fn receipts(saved: [Int] = [], uploaded: Int? = none) -> Text {
-  var lines = saved.map(size => "Saved {size.with_commas()}")
-  if uploaded is some(size) { lines.push("Uploaded {size.with_commas()}") }
-  lines.map(line => "{line} records, with no gaps.\n").join("")
-}
-
-// Makes three reads, 2 s apart, and then an upload. `after_read` is called halfway through each
-// wait, with the number of reads so far.
-fn read_three_times(after_read: fn(Int)) -> CommandResult {
-  process = start_command(repeated("--reads 3 --every 2s C-1"))
-  for number in 1..=2 {
-    _ = tasks.sleep(if number == 1 { 1s } else { 2s })
-    after_read(number)
-  }
-
-  exit_code = process.wait_for_exit(2s) else panic("it doesn't wait after the last read")
-  CommandResult { exit_code, stdout: process.stdout(), stderr: process.stderr() }
 }
 
 // Expects that the requests came in bursts, which began at about these times after `start`.
@@ -1154,30 +1002,6 @@ fn meddle(meddling: Meddling) {
     :touch => touch()
     :link => main_host().run_function(() => file_details.make_hard_link("F", "L"))
   }
-}
-
-type FirstFile = missing | unfinished | torn | finished
-
-// Leaves F as an earlier read of the twelve records might have. An unfinished one has 8 of them,
-// and a torn one is cut short within the second of those two pages.
-fn prepare(first: FirstFile) {
-  match first {
-    :missing => {}
-    :unfinished | :torn => {
-      script_device(outage(), after: 3)
-      expect save().exit_code == 1
-    }
-    :finished => expect save().exit_code == 0
-  }
-
-  if first is :torn { tear_last_page() }
-  Peers.device_calls.clear()
-  Peers.latest_cursor = none
-}
-
-fn tear_last_page() {
-  saved = read_file_bytes("F") else panic("it was saved")
-  write_file("F", saved[..saved.size - 9])
 }
 
 fn reads_ended(process: HostProcess) -> Int {
