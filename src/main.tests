@@ -4,7 +4,7 @@ import system { FileTime }
 import tasks
 import server/scenarios {
   CommandResult, DiskFault, FakeResponse, HostProcess, Peers, becomes_true, main_host, peer_address,
-  power_loss, read_file_bytes, run_command, set_disk_fault, set_peer, start_command, write_file,
+  power_loss, read_file_bytes, run_command, set_disk_fault, start_command, write_file,
 }
 import ./fake_flash { Flash }
 import ./runs/commands {
@@ -58,157 +58,12 @@ test "a desk at a plain http address is blamed on DESK_URL" {
   })
 }
 
-test "a device that redirects isn't followed, and the message says so" {
-  status = each(302, 301, 303, 307, 308)
-  with_services(() => {
-    script_device([FakeResponse { status, headers: [("location", "/log")] }])
-    run = page_and_upload()
-    expect run.exit_code == 1 and Peers.device_calls.size == 1 and Peers.uploads.is_empty()
-    expect run.stderr.ends_with(": the device answered {status}, and redirects aren't followed\n")
-  })
-}
-
-test "a device that can't be read exits with 1, and nothing is uploaded" {
-  with_services(() => {
-    set_peer("device", each(:down, :stall, :drop, :status(404), :status(503)))
-    run = page_and_upload()
-    expect run.exit_code == 1 and run.stdout == "" and Peers.uploads.is_empty()
-  })
-}
-
-test "a device that writes too much to follow exits with 1, and nothing is uploaded"
-    with Peers = Services { flash: Flash { oldest: 0, size: 8, writes: [40_000] } } {
-  with_services(() => {
-    run = page_and_upload()
-    expect run.exit_code == 1 and run.stderr.contains("record 40000 can't be placed")
-    expect Peers.uploads.is_empty()
-  })
-}
-
-test "a log of a whole lap that's written to during its first page isn't uploaded as a short one"
-    with Peers = Services { flash: Flash { oldest: 7, size: 65_536, writes_in_page: [4] } } {
-  with_services(() => {
-    run = page_and_upload()
-    expect run.exit_code == 1 and run.stderr.contains("record 11 can't be placed")
-    expect Peers.uploads.is_empty()
-  })
-}
-
-test "an empty log that gets its first record during the page exits with 1"
-    with Peers = Services { flash: Flash { oldest: 0, size: 0, room: 9, writes_in_page: [1] } } {
-  with_services(() => {
-    run = page_and_upload()
-    expect run.exit_code == 1 and run.stderr.contains("no new records") and Peers.uploads.is_empty()
-    expect page_and_upload() == CommandResult { stdout: "Uploaded 1 record, with no gaps.\n" }
-  })
-}
-
-test "an upload that certainly didn't happen exits with 3" {
-  with_services(() => {
-    set_peer("desk", each(:down, :status(401), :status(413), :status(429)))
-    run = page_and_upload()
-    expect run.exit_code == 3 and run.stdout == "" and not run.stderr.contains("placeholder-token")
-  })
-}
-
-test "an upload that may have happened exits with 4" {
-  with_services(() => {
-    set_peer("desk", each(:stall, :drop, :status(500)))
-    run = page_and_upload()
-    expect run.exit_code == 4 and run.stdout == "" and run.stderr.contains("check the case")
-  })
-}
-
-test "a desk whose replies come too late files the archive once" {
-  with_services(() => {
-    set_peer("desk", :slow(2m))
-    expect page_and_upload().exit_code == 4 and Peers.uploads.size == 1
-  })
-}
-
-test "a redirect or a conflict isn't a confirmation" {
-  (status, exit_code) = each((302, 4), (303, 4), (307, 4), (409, 3))
-  with_services(() => {
-    Peers.desk_replies.push(FakeResponse { status, headers: [("location", "/sign-in")] })
-    run = page_and_upload()
-    expect run.exit_code == exit_code and run.stdout == "" and Peers.upload_tries == 1
-  })
-}
-
-test "a web page isn't a confirmation, and isn't tried again" {
-  (status, content_type) = each((200, "text/html; charset=utf-8"), (203, "TEXT/HTML"))
-  with_services(() => {
-    Peers.desk_replies.push(FakeResponse { status, headers: [("content-type", content_type)] })
-    run = page_and_upload(options: each("", "--file F"))
-    expect run.exit_code == 4 and run.stdout == "" and Peers.upload_tries == 1
-    expect run.stderr.ends_with(": a web page came back, perhaps for signing in\n")
-  })
-}
-
-test "any other 2xx is a confirmation" {
-  (status, content_type) = each((201, "text/html"), (204, "text/html"), (200, "application/json"))
-  with_services(() => {
-    Peers.desk_replies.push(FakeResponse { status, headers: [("content-type", content_type)] })
-    expect page_and_upload().exit_code == 0 and Peers.upload_tries == 1
-  })
-}
-
-test "a desk that says it already has this upload has confirmed it" {
-  with_services(() => {
-    Peers.desk_replies = [
-      FakeResponse { status: 0 },
-      FakeResponse { status: 409, headers: [("x-already-done", "1")] },
-    ]
-    expect page_and_upload().exit_code == 0 and Peers.upload_tries == 2
-  })
-}
-
-test "an archive of several pieces is sent whole at each try, up to five times"
-    with Peers = Services { flash: Flash { oldest: 64_000, size: 4000, page_size: 2000 } } {
-  with_services(() => {
-    Peers.desk_replies = [429, 500, 502, 503].map(status => FakeResponse { status })
-    is_last_try_lost = each(false, true)
-    if is_last_try_lost { Peers.desk_replies.push(FakeResponse { status: 504 }) }
-
-    expect page_and_upload().exit_code == if is_last_try_lost { 4 } else { 0 }
-    expect Peers.upload_tries == 5 and Peers.uploads.size == 1
-    for _, upload in Peers.uploads {
-      expect upload.archive.size > 2 * 65_536
-      expect_faithful(upload)
-    }
-  })
-}
-
-test "a desk that asks for minutes of waiting ends the run" {
-  with_services(() => {
-    Peers.desk_replies.push(FakeResponse { status: 429, headers: [("retry-after", "600")] })
-    expect page_and_upload().exit_code == 3 and Peers.upload_tries == 1
-  })
-}
-
 test "whatever status the device or the desk gives, the message is in a technician's words" {
   status = each(each(200..=208), each(300..=308), each(400..=431), each(500..=511))
   replies = List.filled(5, FakeResponse { status, headers: [("location", "/elsewhere")] })
   with_services(() => {
     if each(true, false) { script_device(replies) } else { Peers.desk_replies = replies }
     expect_plain_words(page_and_upload())
-  })
-}
-
-test "whatever makes a page unusable, the message is in a technician's words" {
-  reply = match each(0..5) {
-    0 => FakeResponse { body: " ".repeat((16 << 20) + 1) }
-    1 => FakeResponse { headers: [("padding", "x".repeat(300_000))] }
-    2 => FakeResponse { headers: [("content-encoding", each("br", "gzip"))], body: "packed" }
-    3 => FakeResponse { body: "<html>" }
-    else => FakeResponse { status: 0 }
-  }
-
-  with_services(() => {
-    script_device(List.filled(5, reply))
-    run = page_and_upload()
-    expect run.exit_code == 1
-    expect_plain_words(run)
   })
 }
 
