@@ -79,3 +79,6 @@ pub fn expect_plain_words(run: CommandResult) {
     expect not word.has('_') and not word.trim_suffix(".").has('.')
   }
 }
+
+// A count that a test draws.
+pub type Few = Int where 1 <= it <= 6
