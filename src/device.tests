@@ -1,79 +1,22 @@
 // These tests page a scripted device over simulated sockets.
 import client
 import fake_net
+import json
 import tasks
 import test_peers { Step, response_steps, with_peers }
 import time
-import ./archive { Gap, Record }
+import ./archive { Archive, Gap, Record }
 import ./fake_flash { Flash, damaged_page, event_of }
 import ./pace { Turns }
-import ./report
 import ./sample_archives { archive_of_counts }
+import ./scripted_device { Framing, Mishap, Outcome, Save, Small, read_flash, read_from, steps_of }
 
 with fake_net, Http = client.new_pool(quiet: true)
-
-data Request { at_ms: Int, path: Text }
-
-// What the read asked to have saved after a page.
-data Save { records: Int, is_finished: Bool }
-data Outcome { archive: Archive?, requests: List<Request>, saves: List<Save> }
-
-// Reads the log of a device that allows a request in each `interval`. `answer` gets each request's
-// position and its cursor. `dials` says how each attempt to connect goes, and its last one repeats.
-fn read_from(
-  answer: fn(Int, Int?) -> List<Step>,
-  dials: [fake_net.ConnectOutcome] = [],
-  interval: Interval = 500ms,
-  saved: Archive = Archive.new(),
-) -> Outcome {
-  var requests = List<Request>()
-  run = with_peers(
-    26h,
-    [test_peers.Server { port: 80, dials }],
-    [],
-    (event, received) => {
-      message = test_peers.read_http_message(edit received) else return []
-      path = message.split(' ').get(1) else panic("a request has a path")
-      requests.push(Request { at_ms: event.at_ms, path })
-      answer(requests.size - 1, path.strip_prefix("/log?after=")?.to_int())
-    },
-    () => archive_and_saves(interval, saved),
-  )
-
-  (archive, saves) = run.result else panic("paging ends")
-  Outcome { archive, requests, saves }
-}
-
-fn archive_and_saves(interval: Interval, saved: Archive) -> (Archive?, List<Save>) {
-  var saves = List<Save>()
-  whole: Archive? = with Turns = pace.one_turn_in(interval) {
-    at("http://device:80", interval).read_log(saved, (archive, is_finished) => {
-      saves.push(Save { records: archive.records.size, is_finished })
-    }) catch _ {
-      none
-    }
-  }
-
-  (whole, saves)
-}
-
-fn read_flash(edit flash: Flash, saved: Archive = Archive.new()) -> Outcome {
-  read_from((_, after) => response_steps(20, 200, flash.serve(after)), saved: saved)
-}
-
-fn Outcome.counts(self) -> List<Int>? {
-  @archive.map(archive => archive.records.map(record => record.sequence))
-}
-
-fn Outcome.pauses_ms(self) -> List<Int> {
-  List.filled_by(@requests.size - 1, i => @requests[i + 1].at_ms - @requests[i].at_ms)
-}
 
 test "a device that rolls over and overwrites records between requests" {
   var flash = Flash { oldest: 65_528, size: 14, page_size: 3, overlap: 1, writes: [0, 0, 10] }
   outcome = read_flash(edit flash)
-  expect outcome.requests.map(request => request.path)
-    == ["/log", "/log", "/log?after=65530", "/log?after=65533", "/log?after=4"]
+  expect outcome.paths() == ["/log", "/log", "/log?after=65530", "/log?after=65533", "/log?after=4"]
   expect outcome.counts() == [
     65_528, 65_529, 65_530, 65_531, 65_532, 65_533, 65_538, 65_539, 65_540, 65_541, 65_542, 65_543,
   ]
@@ -100,7 +43,6 @@ test "an empty log takes one request" {
   expect outcome.counts() == [] and outcome.requests.size == 1
 }
 
-type Small = Int where 1 <= it <= 12
 type Burst = few(Small) | idle | flood(Small)
 
 // A flood comes close to the longest jump that can be followed.
@@ -243,7 +185,7 @@ test "a short log whose first two pages are those of an outrun lap is read" {
 
   short = Flash { oldest: 0, size: 4, writes: [4] }
   outcome = read_flash(edit short)
-  expect outcome.requests.map(request => request.path) == ["/log", "/log", "/log?after=2"]
+  expect outcome.paths() == ["/log", "/log", "/log?after=2"]
   expect outcome.counts() == [0, 1, 2, 3, 4, 5, 6, 7]
 }
 
@@ -276,7 +218,7 @@ test "a request that fails is tried again, and no sooner than the rate allows" {
   expect outcome.pauses_ms().all(pause => pause >= 500)
 }
 
-test "a device that drops a kept connection isn't asked again at once" {
+test "a device that hangs up without a reply isn't asked again at once" {
   var flash = Flash { oldest: 1, size: 8 }
   outcome = read_from((position, after) => {
     if position == 1 { return [Step { action: each(:close, :reset) }] }
@@ -341,33 +283,6 @@ test "a long log is read from a device that fails every other request" {
   }, interval: 100ms)
 
   expect outcome.archive?.records.size == 400
-}
-
-type Percent = Int where 0 <= it < 100
-type Framing = with_length | chunked | until_close
-
-// The ways that a try can fail which NOTES.md says are tried again.
-type Mishap = busy | broken | bad_gateway | down | late | silent | reset | cut(Framing, Percent)
-
-fn steps_of(mishap: Mishap, page: Str) -> List<Step> {
-  match mishap {
-    :busy => response_steps(0, 429, "")
-    :broken => response_steps(0, 500, "")
-    :bad_gateway => response_steps(0, 502, "")
-    :down => response_steps(0, 503, "")
-    :late => response_steps(0, 504, "")
-    :silent => []
-    :reset => [Step { action: :reset }]
-    :cut(framing, percent) => {
-      reply = "HTTP/1.1 200 OK\r\n" + match framing {
-        :with_length => "content-length: {page.size}\r\n\r\n{page}"
-        :chunked => "transfer-encoding: chunked\r\n\r\n{page.size.hex(1)}\r\n{page}"
-        :until_close => "\r\n{page}"
-      }
-
-      [test_peers.send(0, reply[..reply.size * percent / 100]), Step { action: :close }]
-    }
-  }
 }
 
 test "a long log is read whole, however the first four tries of each page fail" (
@@ -468,7 +383,7 @@ test "a damaged page with no length isn't taken for one that was cut short" {
   outcome = read_only_page(damaged_page(), :until_close)
   expect outcome.archive?.records.map(record => record.event)
     == ["boot", "volt\u{fffd}\u{fffd}", "caf\u{fffd}"]
-  expect outcome.requests.map(request => request.path) == ["/log", "/log"]
+  expect outcome.paths() == ["/log", "/log"]
 }
 
 // The ways that text can be damaged, and how many U+FFFD each becomes (Unicode, section 3.9).
@@ -525,9 +440,6 @@ test "damage outside a page's texts gives no archive" {
 fn page_with(members: [u8]) -> List<u8> {
   concat([`{"newest":1,"uptime":9,"records":[{"seq":1,"event":"a",`, members, `}]}`])
 }
-
-// What the desk would get.
-fn Outcome.lines(self) -> Text? { @archive.map(report.archive_lines) }
 
 fn line_with(members: Str) -> Text { `{"sequence":1,"event":"a","fields":{` + members + "\}\}\n" }
 
@@ -783,8 +695,6 @@ test "no connection is left idle for over two seconds, whatever the run is waiti
 }
 
 fn counts_in(from: Int, to: Int) -> List<Int> { List.filled_by(to - from, i => from + i) }
-
-fn Outcome.paths(self) -> List<Text> { @requests.map(request => request.path) }
 
 test "each accepted page is handed over, and only the last as finished" {
   var flash = Flash { oldest: 1, size: 8 }
