@@ -4,7 +4,7 @@ import fake_net
 import json
 import test_peers { Step, response_steps }
 import ./archive { Record }
-import ./fake_flash { Flash, damaged_page }
+import ./fake_flash { Flash, damaged_page, event_of }
 import ./scripted_device { Framing, Outcome, read_from }
 
 with fake_net, Http = client.new_pool(quiet: true)
@@ -280,4 +280,24 @@ test "a page with no length is tried again if its connection closes early" {
   })
 
   expect outcome.counts() == [1, 2, 3, 4, 5, 6, 7, 8] and outcome.requests.size == 4
+}
+
+test "a page with no length that's cut just after a raw tab is tried again, as is a 429" {
+  var flash = Flash { oldest: 65_530, size: 12 }
+  outcome = read_from((position, after) => {
+    var page = flash.serve(after)
+    for count in 65_530..65_542 { page = page.replace(event_of(count), "a\tb") }
+    match position {
+      0 => response_steps(0, 429, "")
+      1 => {
+        reply = "HTTP/1.0 200 OK\r\n\r\n{page.cut('\t').0}\t"
+        [test_peers.send(0, reply), Step { action: :close }]
+      }
+      else => response_steps(0, 200, page)
+    }
+  }, interval: 10ms)
+
+  expect outcome.paths() == ["/log", "/log", "/log", "/log", "/log?after=65533", "/log?after=1"]
+  expect outcome.pauses_ms()[0] >= 1000
+  expect outcome.archive?.records.map(record => record.event) == List.filled(12, "a\tb")
 }

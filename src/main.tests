@@ -93,6 +93,8 @@ test "a wrong mix of options, or a file that can't be used, exits with 2 before 
     ("--file pump4.log --partial", "CASE"),
     ("--device URL", "CASE"),
     ("C-1", "--device"),
+    ("--device device.example --file pump4.log", "--device"),
+    ("--device URL --file pump4.log ' '", "CASE"),
     ("DESK_TOKEN= --device URL --file pump4.log C-1", "DESK_TOKEN"),
     ("--device URL --file pump4.log --reads 48", "needs --every"),
     ("--device URL --file pump4.log --every 15m", "needs --reads"),

@@ -1,5 +1,5 @@
 # A device and a desk on real sockets, for the scripts in this folder. Each serves on the loopback
-# address until its script ends.
+# address until its script ends, at any free port unless it's given one.
 import email
 import email.policy
 import http.server
@@ -43,12 +43,12 @@ class Device:
 
     def __init__(
         self,
-        port,
         log=range(65530, 65542),
         page_size=4,
         overlap=0,
         members_of=lambda count: {"event": f"e{count}"},
         one_at_a_time=False,
+        port=0,
     ):
         self.page_size, self.overlap, self.members_of = page_size, overlap, members_of
         self.arrivals = []  # when each request came
@@ -80,7 +80,7 @@ class Device:
 class Desk:
     """Files each upload, and confirms it. A desk that does something else overrides `answer`."""
 
-    def __init__(self, port):
+    def __init__(self, port=0):
         self.tries = 0
         self.uploads = []  # each one's path, headers and body
         self.url = serve(port, "POST", self.count_and_answer)

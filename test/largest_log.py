@@ -7,7 +7,7 @@ import threading
 import time
 
 from fakes import LAP, Desk, Device, parts_of
-from program import PORT, TOKEN, receipt, run, start
+from program import TOKEN, receipt, run, start
 
 OLDEST = 60000
 INTERVAL_MS = 20
@@ -118,8 +118,8 @@ def check_repeated_reads(device, desk, file):
 
 
 def main():
-    device = Device(PORT, page_size=1000, overlap=24, members_of=members_of)
-    desk = Desk(PORT + 1)
+    device = Device(page_size=1000, overlap=24, members_of=members_of)
+    desk = Desk()
     for file, step in [("most_records", 1), ("most_gaps", 2)]:
         device.set_log(range(OLDEST, OLDEST + LAP, step))
         check_read_with_no_file(device, desk)

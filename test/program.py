@@ -3,7 +3,6 @@ import os
 import subprocess
 
 PROGRAM = os.environ["PROGRAM"]
-PORT = int(os.environ["PORT"])  # The next few are free too.
 TOKEN = "placeholder-token"
 
 

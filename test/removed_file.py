@@ -4,9 +4,9 @@
 import os
 
 from fakes import Device
-from program import PORT, receipt, start
+from program import receipt, start
 
-read = ["--device", Device(PORT).url, "--interval", "10ms"]
+read = ["--device", Device().url, "--interval", "10ms"]
 with start([*read, "--file", "removed", "--reads", "2", "--every", "3s"]) as reader:
     assert reader.stdout.readline() == receipt("Saved", 12)
     os.remove("removed")

@@ -3,9 +3,9 @@
 import time
 
 from fakes import Device
-from program import PORT, receipt, run, start
+from program import receipt, run, start
 
-device = Device(PORT, one_at_a_time=True)
+device = Device(one_at_a_time=True)
 read = ["--device", device.url, "--interval", "10ms"]
 saved = receipt("Saved", 12)
 

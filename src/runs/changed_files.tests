@@ -1,5 +1,6 @@
 // Runs whose FILE is changed, removed or touched by another program.
 import file_details
+import io
 import system { FileTime }
 import tasks
 import server/scenarios {
@@ -109,6 +110,26 @@ fn meddle(meddling: Meddling) {
     :touch => touch()
     :link => main_host().run_function(() => file_details.make_hard_link("F", "L"))
   }
+}
+
+test "reads go on once a changed byte is put back, or a moved file is moved back" {
+  is_moved = each(false, true)
+  with_services(() => {
+    run = read_three_times(number => {
+      if not is_moved {
+        meddle(:flip(60))
+      } else if number == 1 {
+        main_host().run_function(() => io.rename("F", "G"))
+      } else {
+        main_host().run_function(() => io.rename("G", "F"))
+      }
+
+      if number == 2 { Peers.flash.write(10) }
+    })
+
+    expect run
+      == CommandResult { stdout: receipts(saved: [12, 22], uploaded: 22), stderr: changed_message }
+  })
 }
 
 fn reads_ended(process: HostProcess) -> Int {

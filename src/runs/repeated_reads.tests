@@ -5,7 +5,10 @@ import server/scenarios {
 }
 import ../fake_flash { Flash }
 import ../main { with_services }
-import ./commands { Few, read_command, read_three_times, receipts, repeated, save, upload_as_it_is }
+import ./commands {
+  Few, prepare, read_command, read_three_times, receipts, repeated, save, tear_last_page,
+  upload_as_it_is,
+}
 import ./services {
   Services, archived_lines, expect_faithful, last_upload, lines_for, script_device, twelve_records,
 }
@@ -134,6 +137,21 @@ test "the pages of a read that failed are kept, though the log has lost them by 
     expect run.exit_code == 0 and run.stderr.contains(`"F" holds 8 records`)
     expect run.stdout == receipts(saved: [19, 19], uploaded: 19)
     expect last_upload().archive == lines_for(65_530, 65_549)
+  })
+}
+
+test "a torn file is left as it is by a read that fails, and mended by the next" {
+  with_services(() => {
+    prepare(:finished)
+    tear_last_page()
+    torn = read_file_bytes("F")
+    script_device([FakeResponse { status: 404 }])
+    reader = start_command(repeated("--reads 2 --every 2s"))
+    expect becomes_true(1s, () => reader.stderr().contains(`"F" holds 8 records`))
+    expect read_file_bytes("F") == torn
+
+    expect reader.wait_for_exit(5s) == 0 and reader.stdout() == receipts(saved: [12])
+    expect run_command("--file F C-1") == CommandResult { stdout: receipts(uploaded: 12) }
   })
 }
 
