@@ -1,14 +1,15 @@
 // Runs that read into a FILE once, go on from it, or upload it.
+import codec
 import tasks
 import server/scenarios {
   CommandResult, FakeResponse, Peers, becomes_true, peer_address, power_loss, read_file_bytes,
-  run_command, set_disk_fault, start_command,
+  run_command, set_disk_fault, start_command, write_file,
 }
 import ../fake_flash { Flash }
 import ../main { with_services }
 import ./commands { prepare, read_command, receipts, save, upload_as_it_is }
 import ./services {
-  Services, expect_faithful, last_upload, lines_for, outage, script_device, twelve_records,
+  Services, Upload, expect_faithful, last_upload, lines_for, outage, script_device, twelve_records,
 }
 
 with scenarios
@@ -35,6 +36,36 @@ test "a saved read is uploaded later, with one key for each case" {
     expect run_command("--file F C-2") == uploaded and Peers.uploads.size == 3
     expect read_file_bytes("F") == saved
     expect saved is some(bytes) and not bytes.contains("placeholder-token")
+  })
+}
+
+fn from_hex(digits: Str) -> List<u8> { codec.from_hex(digits) else panic("it's hex") }
+
+// An earlier build wrote these bytes, and sent this key and these parts. Don't make them again.
+test "a file from an earlier build is uploaded with the same key and parts" {
+  saved = concat([
+    [0x89],
+    "flashpager read 1\n",
+    from_hex("ff70616765ff00ff000000002ef712ba0000008d15877cfe"),
+    `{"records":[{"sequence":65534,"event":"e65534"},`,
+    `{"sequence":65535,"event":"e65535","fields":{"text":"{\"volts\":3.3}"}}],"is_finished":false}`,
+    from_hex("ff70616765ff00ff2ef712ba369f2b43000000446aa0e0ce"),
+    `{"records":[{"sequence":65538,"event":"e65538"}],"is_finished":true}`,
+  ])
+  with_services(() => {
+    write_file("F", saved)
+    expect run_command("--file F C-1").exit_code == 0
+    expect Peers.uploads.keys() == ["613bf031-0999-8adb-8959-37563d6ac722"]
+    expect last_upload() == Upload {
+      case_id: "C-1",
+      summary: `{"records":3,"missing":2,"overwritten":[{"first":65536,"last":65537,"size":2}]}`,
+      archive: [
+        `{"sequence":65534,"event":"e65534"}`,
+        `{"sequence":65535,"event":"e65535","fields":{"volts":3.3}}`,
+        `{"sequence":65538,"event":"e65538"}`,
+        "",
+      ].join("\n"),
+    }
   })
 }
 
