@@ -1,19 +1,15 @@
 // Reads the whole log from the device's diagnostics endpoint.
 import json { Json }
-import tasks
 import web
 import ./archive { Archive, Record }
 import ./fields { Fields }
-import ./pace
+import ./pace { Interval }
 import ./pager { BadPage, Entry, Page, Pager }
 
 pub type Device { api: web.Client, interval: Interval }
 
 // Whether the device's pace is one request in each `interval`.
 pub spec fn Device.is_paced_at(self, interval: Duration) -> Bool { @interval == interval }
-
-// The time between two requests. The longest is the rate limiter's own limit, a year.
-pub type Interval = Duration where 0s < it <= 366 * 24h, "must be above 0 and at most a year"
 
 pub fn at(url: Url, interval: Interval) -> Device {
   claim if succeeds { result.is_paced_at(interval) }
@@ -168,7 +164,7 @@ pub fn Device.read_log<E>(self, saved: Archive, save: fn(Archive, Bool) fails E)
   // A whole interval passes between the end of one request and the start of the next. So they reach
   // the device at least that far apart, however long either is on its way.
   claim before web.Client.send(_, _, _) {
-    after web.Client.send returned _ { rest(@interval) returned true }
+    after web.Client.send returned _ { pace.rest(@interval) returned true }
   }
 
   var progress = @begin(saved) else {
@@ -233,7 +229,7 @@ fn Device.read_page(self, cursor: u16?) -> Page {
     max_attempts: 5,
     statuses: [429, 500, 502, 503, 504],
     first_delay: 500ms,
-    respect_retry_after: false,  // It would go by the technician's clock, so `try_page` does it.
+    respect_retry_after: false,  // It would go by the technician's clock, so pace.stet does it.
     retry_truncated: true,
   }
 
@@ -278,18 +274,13 @@ fn page_in(reply: web.Response) -> Page {
 fn Device.try_page(self, cursor: u16?, call: web.Request) -> web.SendResult {
   claim web.Client.send.calls.size <= 1
 
-  // Turns count from when a request starts, but a slow one reaches the device later, so it rests
-  // too. So does the first request, in case another run has only just ended.
-  if not (pace.wait_for_turn() and rest(@interval)) { return :canceled(none) }
+  if not pace.wait_before_request(@interval) { return :canceled(none) }
 
   path: Url = if cursor is some(seq) { "/log?after={seq}" } else { "/log" }
 
   // With `:once`, the library never sends a request again by itself, ahead of its turn.
   sent = @api.send(path, web.Request { ..call, effect: :once })
-
-  // A 429 gets at least a second, counting the rest that follows.
-  least = if sent.status() == 429 { max(1s - @interval, 0s) } else { 0s }
-  pace.hold_off(max(pace.wait_asked_by(sent), least))
+  pace.hold_off_after(sent, @interval)
 
   if sent is :response(reply) and reply.ok() {
     if reply.truncated { return :too_large(reply.status, :body) }
@@ -338,6 +329,3 @@ fn is_cut_short(reply: web.Response) -> Bool {
   _ = reply.json() catch e { return e.cause is :not_json }
   false
 }
-
-// Returns whether it waited for the whole time. A claim can't name `tasks.sleep` itself.
-fn rest(time: Duration) -> Bool { tasks.sleep(time) is :woke }

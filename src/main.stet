@@ -20,13 +20,13 @@ import ./saved_read
 
 // Uploads a device's flash log to a support case, or saves it to upload later.
 data Options {
-  case_id: CaseId?,  // the support case to upload to
-  device: cli.Setting?,  // the address of the device to read
-  file: cli.File?,  // where the read is kept, to be resumed or uploaded
-  partial: Bool,  // upload FILE even if its read is unfinished
-  interval: device.Interval = 500ms,  // the least time between two requests to the device
-  reads: ReadCount?,  // how many reads to make into FILE
-  period: device.Interval?,  // the time from the start of one read to the start of the next
+  case_id: CaseId?,                 // the support case to upload to
+  device: cli.Setting?,             // the address of the device to read
+  file: cli.File?,                  // where the read is kept, to be resumed or uploaded
+  partial: Bool,                    // upload FILE even if its read is unfinished
+  interval: pace.Interval = 500ms,  // the least time between two requests to the device
+  reads: ReadCount?,                // how many reads to make into FILE
+  period: pace.Interval?,           // the time from the start of one read to the start of the next
 }
   where not partial or device is none, "--partial can't be used with --device",
     not partial or (file is not none and case_id is not none), "--partial needs --file and CASE",

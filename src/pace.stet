@@ -1,7 +1,11 @@
 // Keeps to the device's rate limit, and to the waits that it asks for.
 import rate_limit
+import tasks
 import time
 import web
+
+// The time between two requests. The longest is the rate limiter's own limit, a year.
+pub type Interval = Duration where 0s < it <= 366 * 24h, "must be above 0 and at most a year"
 
 // An HTTP client's own `max_rate` won't do, as it reads a Retry-After by the technician's clock.
 pub shared port Turns = rate_limit.Limiter
@@ -10,6 +14,20 @@ pub fn one_turn_in(interval: Duration) -> rate_limit.Limiter {
   claim before rate_limit.Limiter.new(limit, _) { limit.n == 1 and limit.per == interval }
 
   rate_limit.Limiter.new(rate_limit.WindowLimit { n: 1, per: interval })
+}
+
+// Waits until the device may be asked, and returns false if that wait was cut short.
+pub fn wait_before_request(interval: Interval) -> Bool {
+  // Turns count from when a request starts, but a slow one reaches the device later, so it rests
+  // too. So does the first request, in case another run has only just ended.
+  wait_for_turn() and rest(interval)
+}
+
+// Puts off the next request for as long as this reply calls for.
+pub fn hold_off_after(sent: web.SendResult, interval: Interval) {
+  // A 429 gets at least a second, counting the rest that follows.
+  least = if sent.status() == 429 { max(1s - interval, 0s) } else { 0s }
+  hold_off(max(wait_asked_by(sent), least))
 }
 
 // Returns the wait that a reply's Retry-After asks for, up to a day. The device's clock may be
@@ -27,7 +45,7 @@ pub fn wait_asked_by(sent: web.SendResult) -> Duration {
 }
 
 // Gives no turn until `wait` has passed.
-pub fn hold_off(wait: Duration) {
+fn hold_off(wait: Duration) {
   claim Turns.pause(wait) called
 
   if wait > 10s {
@@ -38,9 +56,12 @@ pub fn hold_off(wait: Duration) {
 }
 
 // Returns whether the turn came.
-pub fn wait_for_turn() -> Bool {
+fn wait_for_turn() -> Bool {
   claim if result { rate_limit.wait_for_turn returned _ }
 
   rate_limit.wait_for_turn(Turns) catch _ { return false }
   true
 }
+
+// Returns whether it waited for the whole time. A claim can't name `tasks.sleep` itself.
+fn rest(time: Duration) -> Bool { tasks.sleep(time) is :woke }

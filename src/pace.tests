@@ -3,7 +3,6 @@ import client
 import fake_net
 import test_peers { Step, response_steps }
 import time
-import ./device { Interval }
 import ./fake_flash { Flash }
 import ./scripted_device { Mishap, read_from, steps_of }
 

@@ -3,9 +3,9 @@ import client
 import fake_net
 import test_peers { Step, response_steps, with_peers }
 import ./archive { Archive }
-import ./device { Interval }
+import ./device
 import ./fake_flash { Flash }
-import ./pace { Turns }
+import ./pace { Interval, Turns }
 import ./report
 
 with fake_net, Http = client.new_pool(quiet: true)
