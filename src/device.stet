@@ -1,10 +1,9 @@
 // Reads the whole log from the device's diagnostics endpoint.
-import json { Json }
 import web
 import ./archive { Archive, Record }
-import ./fields { Fields }
+import ./decoding
 import ./pace { Interval }
-import ./pager { BadPage, Entry, Page, Pager }
+import ./pager { Entry, Page, Pager }
 
 pub type Device { api: web.Client, interval: Interval }
 
@@ -195,25 +194,20 @@ fn hand_over<E>(archive: Archive, is_finished: Bool, save: fn(Archive, Bool) fai
   save(archive, is_finished)
 }
 
-// A page as it's sent. Only a null `newest` means an empty log, so it's told from a missing one.
-data SentPage is Json { newest: u16??, records: List<SentRecord> }
-data SentRecord is Json { seq: u16, event: Text }
-
 // The library's own messages for these name its options, which a technician can't set.
-pub type BadReply = redirect(status: u16) | too_large | encoded
+pub type BadReply = redirect(status: u16) | too_large
 
 BadReply is Shown {
   fn text(self) -> LogLine {
     match self {
       :redirect(status) => "the device answered {status}, and redirects aren't followed"
       :too_large => "the device's reply is too large"
-      :encoded => "a page is in an encoding other than gzip"
     }
   }
 }
 
 fn Device.read_page(self, cursor: u16?) -> Page {
-  claim if succeeds { last page_in returned page and page == result }
+  claim if succeeds { last decoding.page_in returned page and page == result }
   claim web.with_retries.calls.size <= 1
 
   call = web.Request {
@@ -233,44 +227,16 @@ fn Device.read_page(self, cursor: u16?) -> Page {
     retry_truncated: true,
   }
 
-  sent = web.with_retries(call, retry, () => @try_page(cursor, call))
+  sent = web.with_retries(call, retry, () => decoding.mend(@try_page(cursor, call)))
   if sent.status() is some(status) and status is 301..=303 | 307 | 308 {
     fail BadReply.redirect(status)
   }
 
   if sent is :too_large(200..=299, _) { fail BadReply.too_large }
-  page_in(sent.require_success(call))
+  decoding.page_in(sent.require_success(call))
 }
 
-fn page_in(reply: web.Response) -> Page {
-  claim if succeeds {
-    last web.Response.parse_json<SentPage> returned page
-      and page.newest == some(result.newest)
-      and page.records.size == result.records.size
-      and every i, entry in result.records {
-        entry.seq == page.records[i].seq and entry.event == page.records[i].event
-      }
-  }
-
-  page = reply.parse_json<SentPage>() catch e {
-    if (reply.header("content-encoding") else "identity") != "identity" { fail BadReply.encoded }
-    fail e
-  }
-
-  newest = page.newest else fail BadPage.no_newest
-
-  // A `json.Unknown` would refuse a repeated name, so the other fields are read by themselves.
-  document = fields.parse_any(reply.body)
-  served = document.at("records")
-  var records = List<Entry>()
-  for i, record in page.records {
-    others = Fields.of_record(served.item(i))
-    records.push(Entry { seq: record.seq, event: record.event, fields: others })
-  }
-
-  Page { newest, records }
-}
-
+// Makes one request, at the device's pace.
 fn Device.try_page(self, cursor: u16?, call: web.Request) -> web.SendResult {
   claim web.Client.send.calls.size <= 1
 
@@ -281,51 +247,5 @@ fn Device.try_page(self, cursor: u16?, call: web.Request) -> web.SendResult {
   // With `:once`, the library never sends a request again by itself, ahead of its turn.
   sent = @api.send(path, web.Request { ..call, effect: :once })
   pace.hold_off_after(sent, @interval)
-
-  if sent is :response(reply) and reply.ok() {
-    if reply.truncated { return :too_large(reply.status, :body) }
-
-    // A power cut can leave a record half written, with control bytes or some that aren't UTF-8.
-    mended = web.Response { ..reply, body: escape_controls(reply.lossy_text()) }
-    if is_cut_short(mended) { return :truncated(reply.status, :ended_early) }
-    return :response(mended)
-  }
-
   sent
-}
-
-// Where a byte of JSON is. One that follows a backslash is part of an escape, and not of the text.
-type Place = outside | in_text | after_backslash
-
-table place_after(place: Place, byte: u8) -> Place {
-  :outside         | '"'  => :in_text
-  :outside         | _    => :outside
-  :in_text         | '"'  => :outside
-  :in_text         | '\\' => :after_backslash
-  :in_text         | _    => :in_text
-  :after_backslash | _    => :in_text
-}
-
-// Escapes the control bytes in a page's texts. Any others are left for the parser to judge.
-fn escape_controls(page: [u8]) -> List<u8> {
-  var escaped = List<u8>(), place = Place.outside
-  escaped.reserve(page.size)
-  for byte in page {
-    if byte < 0x20 and place is :in_text {
-      escaped.extend("\\u{Int(byte).hex(4)}")
-    } else {
-      escaped.push(byte)
-    }
-
-    place = place_after(place, byte)
-  }
-
-  escaped
-}
-
-// A page with no length ends when its connection closes, so only its JSON shows that it was cut.
-fn is_cut_short(reply: web.Response) -> Bool {
-  if not reply.maybe_truncated { return false }
-  _ = reply.json() catch e { return e.cause is :not_json }
-  false
 }
