@@ -109,30 +109,36 @@ pub fn Desk.upload(self, case_id: Str, reading: Reading, key_source: KeySource) 
       form.next(edit at, (edit file_at) => next_piece(lines, edit file_at))
     })
 
-    // The library drops the headers of a 2xx that stops the form, and would try again.
-    if tried is :lost(:early_success(status)) and may_be_web_page(status) {
-      return :truncated(status, :early_success)
-    }
-
-    tried
+    end_retries_if_maybe_web_page(tried)
   })
 
-  // The library only takes the desk's word for this if the whole form had been sent by then.
-  if is_already_filed(sent) { return }
-
-  if sent.status() is some(status) and may_be_web_page(status) {
-    :response(reply) = sent
-      else fail unconfirmed("a {status} came back that couldn't be read, and may be a web page")
-    if is_html(reply) {
-      fail unconfirmed("a web page came back, perhaps for signing in")
-    }
-  }
-
-  _ = sent.require_success(call)
+  require_confirmation(sent, call)
 }
 
-fn is_already_filed(sent: web.SendResult) -> Bool {
-  sent is :response(reply) and reply.status == 409 and reply.header("x-already-done") == "1"
+// Fails unless the last try's result confirms the upload. Nothing else decides that.
+fn require_confirmation(take sent: web.SendResult, call: web.Request) {
+  match sent {
+    // The desk already has it. The library only accepts this once the whole form has been sent.
+    :response(reply) if reply.status == 409 and reply.header("x-already-done") == "1" => {}
+    :response(reply) if may_be_web_page(reply.status) and is_html(reply) =>
+      fail unconfirmed("a web page came back, perhaps for signing in")
+    _ if sent is not :response(_) and sent.status() is some(status) and may_be_web_page(status) =>
+      fail unconfirmed("a {status} came back that couldn't be read, and may be a web page")
+    // Any other 2xx to the whole form confirms it. A failure says whether the desk may have it.
+    else => _ = sent.require_success(call)
+  }
+}
+
+// If a 2xx comes early and the desk then stops taking the form, the library drops its headers,
+// calls it `:lost` and tries again. But it may be a web page, which gets no further try. The
+// library takes a POST whose 2xx is `:truncated` to have been carried out, so that case ends the
+// retries.
+fn end_retries_if_maybe_web_page(take tried: web.SendResult) -> web.SendResult {
+  if tried is :lost(:early_success(status)) and may_be_web_page(status) {
+    return :truncated(status, :early_success)
+  }
+
+  tried
 }
 
 // A gateway in front of the desk may answer with its sign-in page.
