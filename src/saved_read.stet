@@ -34,7 +34,7 @@ pub fn load(path: Path) -> Reading {
 
   bytes = pages_in(open_unless_in_use(path))
     else return Reading { archive: Archive.new(), is_finished: false }
-  (reading, _) = parse(bytes) catch _ { fail BadFile { name: path.display(), problem: :damaged } }
+  (reading, _) = parse(path.display(), bytes)
   reading
 }
 
@@ -74,18 +74,20 @@ fn is_torn_signature(head: [u8]) -> Bool {
   true
 }
 
-fn parse(bytes: [u8]) -> (Reading, frames.End) {
+// Returns what the whole pages of the file `name` hold, and where they end, unless it's damaged.
+fn parse(name: Str, bytes: [u8]) -> (Reading, frames.End) fails BadFile {
   claim if succeeds { pager.has_no_long_jump(result.0.archive.records) }
   claim if succeeds { result.1.size <= bytes.size }
   claim if succeeds and result.0.is_finished { result.1.size == bytes.size }
 
-  (texts, end) = frames.split(bytes)
+  damaged = BadFile { name, problem: :damaged }
+  (texts, end) = frames.split(bytes) catch _ { fail damaged }
   var archive = Archive.new(), is_finished = false
   for text in texts {
-    page = json.decode_saved<SavedPage>(text)
+    page = json.decode_saved<SavedPage>(text) catch _ { fail damaged }
     for record in page.records {
-      if not can_follow(archive, record) { fail frames.Damaged {} }
-      archive.add(record)
+      if not can_follow(archive, record) { fail damaged }
+      archive.add(record) catch _ { fail damaged }
     }
 
     is_finished = page.is_finished
@@ -122,7 +124,7 @@ pub fn open(path: Path) -> (Writer, Archive) {
   var log = open_to_append(path)
   bytes = pages_in(log.file)
   pages: [u8] = bytes else []
-  (reading, end) = parse(pages) catch _ { fail BadFile { name: path.display(), problem: :damaged } }
+  (reading, end) = parse(path.display(), pages)
 
   if bytes is none {
     log.cut_to(0)
@@ -210,7 +212,7 @@ pub fn Writer.refresh(edit self, edit held: Archive) {
 
   damaged = BadFile { name: @log.file.name, problem: :damaged }
   bytes = pages_in(@log.file) else fail damaged
-  (reading, end) = parse(bytes) catch _ { fail damaged }
+  (reading, end) = parse(@log.file.name, bytes)
   records = reading.archive.records
   if end != @end or records.size != @record_count or not records.starts_with(held.records) {
     fail damaged
