@@ -95,7 +95,7 @@ claim never uses files except [
   saved_read.load,
   saved_read.open,
   saved_read.Writer.check,
-  saved_read.Writer.refresh,
+  saved_read.Writer.check_and_recover,
   saved_read.Writer.save,
 ]
 
@@ -112,7 +112,7 @@ fn read_into(path: Path, source: Device, reads: ReadCount, period: Duration) -> 
   claim saved_read.open.calls.size <= 1
   claim before Device.read_log(_, from, _) {
     if wait_until called {
-      last saved_read.Writer.refresh(_, held) returned _ and held == from
+      last saved_read.Writer.check_and_recover(_, held) returned _ and held == from
     } else {
       any saved_read.open returned opened { opened.1 == from }
     }
@@ -120,13 +120,15 @@ fn read_into(path: Path, source: Device, reads: ReadCount, period: Duration) -> 
 
   // Once the file is open, no read is skipped, whichever fail. There's no wait after the last.
   claim saved_read.open failed _
-    or (wait_until.calls.size == reads - 1 and saved_read.Writer.refresh.calls.size == reads - 1)
-  claim before saved_read.Writer.refresh(_, _) {
+    or (wait_until.calls.size == reads - 1
+      and saved_read.Writer.check_and_recover.calls.size == reads - 1)
+  claim before saved_read.Writer.check_and_recover(_, _) {
     after Device.read_log returned _ { wait_until returned _ }
   }
 
   claim before wait_until(_) {
-    Device.read_log called and after saved_read.Writer.refresh returned _ { Device.read_log called }
+    Device.read_log called
+      and after saved_read.Writer.check_and_recover returned _ { Device.read_log called }
   }
 
   // It only succeeds if the last read does, and no record of an earlier one is lost or changed.
@@ -153,7 +155,7 @@ fn read_into(path: Path, source: Device, reads: ReadCount, period: Duration) -> 
 
   for number in 1..=reads {
     invariant wait_until.calls.size == number - 1
-    invariant saved_read.Writer.refresh.calls.size == max(number - 2, 0)
+    invariant saved_read.Writer.check_and_recover.calls.size == max(number - 2, 0)
     invariant every saved_read.open returned opened {
       saved.records.starts_with(opened.1.records) and (number > 1 or saved == opened.1)
     }
@@ -162,8 +164,9 @@ fn read_into(path: Path, source: Device, reads: ReadCount, period: Duration) -> 
 
     next_due = Clock.monotonic() + period
     {
-      if number > 1 { file.refresh(edit saved) }
-      saved = source.read_log(saved, (archive, is_finished) => file.save(archive, is_finished))
+      if number > 1 { file.check_and_recover(edit saved) }
+      saved =
+        source.read_log(saved, (archive, is_finished) => file.save(saved, archive, is_finished))
       file.check()
       reading = Reading { archive: saved, is_finished: true }
       if number < reads { print_saved(reading) }
@@ -262,7 +265,7 @@ fn run(options: Options) {
   // A run without a device never changes a file.
   claim if options.device is none {
     saved_read.open never called
-      and saved_read.Writer.refresh never called
+      and saved_read.Writer.check_and_recover never called
       and saved_read.Writer.save never called
   }
 

@@ -102,6 +102,10 @@ fn can_follow(archive: Archive, record: Record) -> Bool {
   last.sequence < record.sequence <= last.sequence + sequence.half
 }
 
+// The bytes after a file's whole pages, which are a torn page if there are any. A write that fails
+// leaves them unknown.
+type Tail = known(List<u8>) | unknown
+
 // A file that's being read into, which no other run can use until this is dropped. It holds
 // `record_count` records, unless another program has changed it, which `check` finds out.
 pub type Writer {
@@ -109,8 +113,7 @@ pub type Writer {
   log: io.Appender,
   end: frames.End,
   checksum: u64,  // of the file's bytes, up to the end of its whole pages
-  torn_page: List<u8>?,  // the bytes after that, or none if a failed write has left them unknown
-  has_read_written: Bool = false,  // whether the current read has begun to write
+  tail: Tail,
   pub readonly record_count: Size,
   is_finished: Bool,
 }
@@ -143,7 +146,7 @@ pub fn open(path: Path) -> (Writer, Archive) {
     log,
     end,
     checksum: crc.crc64(crc.crc64(0, signature), pages[..end.size]),
-    torn_page: copy pages[end.size..],
+    tail: :known(copy pages[end.size..]),
     record_count: archive.records.size,
     is_finished,
   }
@@ -174,18 +177,18 @@ pub fn Writer.check(self) {
   @log.file.read_with(max_bytes: @pages_end(), piece => checksum = crc.crc64(checksum, piece))
   if checksum != @checksum { fail @changed() }
 
-  if @torn_page is some(torn) {
-    if @log.file.size() != @pages_end() + torn.size { fail @changed() }
-    if @log.file.read_exact(@pages_end(), torn.size) != torn { fail @changed() }
+  if @tail is :known(tail) {
+    if @log.file.size() != @pages_end() + tail.size { fail @changed() }
+    if @log.file.read_exact(@pages_end(), tail.size) != tail { fail @changed() }
   }
 
   named = io.stat(@path) else fail @changed()
   if not named.is_same_file(@log.file.stat()) { fail @changed() }
 }
 
-// Readies the file for another read, however the last one ended. `held` is what the file was last
-// known to hold. It's loaded again if a read has added to that and then failed.
-pub fn Writer.refresh(edit self, edit held: Archive) {
+// Checks the file before a later read, and recovers from any failure of the one before. `held` is
+// what the file was last known to hold. It's loaded again if a read added to that and then failed.
+pub fn Writer.check_and_recover(edit self, edit held: Archive) {
   proved require pager.has_no_long_jump(held.records)
   claim pager.has_no_long_jump(held.records)
 
@@ -199,17 +202,23 @@ pub fn Writer.refresh(edit self, edit held: Archive) {
   claim before io.Appender.cut_to(_, _) { Writer.check returned _ }
 
   @check()
-  @has_read_written = false
+  @undo_failed_write()
+  if held.records.size != @record_count { held = @reload(held) }
+}
 
-  // After a failed write, the log takes nothing more until it's cut back.
+// After a failed write, the log takes nothing more until it's cut back. If none failed, this leaves
+// the file as it is.
+fn Writer.undo_failed_write(edit self) {
   @log.cut_to(@log.synced_size)
   @log.sync()
-  if @torn_page is none {
-    @torn_page = @log.file.read_exact(@pages_end(), @log.size - @pages_end())
+  if @tail is :unknown {
+    bytes = @log.file.read_exact(@pages_end(), @log.size - @pages_end()) else return
+    @tail = :known(bytes)
   }
+}
 
-  if held.records.size == @record_count { return }
-
+// Returns the file's records, which have to be as many as were saved, and to begin with `held`.
+fn Writer.reload(self, held: Archive) -> Archive {
   damaged = BadFile { name: @log.file.name, problem: :damaged }
   bytes = pages_in(@log.file) else fail damaged
   (reading, end) = parse(@log.file.name, bytes)
@@ -218,12 +227,12 @@ pub fn Writer.refresh(edit self, edit held: Archive) {
     fail damaged
   }
 
-  held = reading.archive
+  reading.archive
 }
 
 // Puts the records of `archive` that the file doesn't have yet on disk. If there are none, a
-// finished file stays finished.
-pub fn Writer.save(edit self, archive: Archive, is_finished: Bool) {
+// finished file stays finished. `held` is what the file held when this read began.
+pub fn Writer.save(edit self, held: Archive, archive: Archive, is_finished: Bool) {
   require @record_count <= archive.records.size
   claim @record_count == if succeeds { archive.records.size } else { old @record_count }
 
@@ -251,12 +260,12 @@ pub fn Writer.save(edit self, archive: Archive, is_finished: Bool) {
 
   // The file may have been changed while the read was waiting for the device. A check for every
   // page would take too long.
-  if not @has_read_written { @check() }
-  @has_read_written = true
+  is_first_write = @record_count == held.records.size
+  if is_first_write { @check() }
 
   (frame, end) = frames.encode(@end, json.encode(SavedPage { records, is_finished }))
   start = @pages_end()
-  @torn_page = none
+  @tail = :unknown
   if @log.size > start {
     // A torn page is replaced. Its first byte stays, or a stop just now could leave the file
     // looking finished. The cut is synced, or a power cut could leave the rest behind the new page.
@@ -267,6 +276,6 @@ pub fn Writer.save(edit self, archive: Archive, is_finished: Bool) {
   @log.add(frame[@log.size - start..])
   @log.sync()
   @checksum = crc.crc64(@checksum, frame)
-  @torn_page = List<u8>()
+  @tail = :known([])
   (@end, @record_count, @is_finished) = (end, archive.records.size, is_finished)
 }

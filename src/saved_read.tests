@@ -17,9 +17,9 @@ fn reading_of(size: Int, is_finished: Bool) -> Reading {
 
 // Does what one run would, whose pages bring the archive to these sizes.
 fn save_pages(sizes: [Int], reaches_end: Bool) {
-  var (writer, _) = open("f")
+  var (writer, held) = open("f")
   for i, size in sizes {
-    writer.save(first_records(size), reaches_end and i == sizes.size - 1)
+    writer.save(held, first_records(size), reaches_end and i == sizes.size - 1)
   }
 }
 
@@ -45,8 +45,8 @@ test "any event and any fields read back" (event: Text, value: json.Sample) {
   served = fields.parse_any(`{"n":1.50,"x":` + value.tree().json() + `}`)
   var archive = Archive.new()
   archive.add(Record { sequence: 7, event, fields: Fields.of_record(served.root()) })
-  var (writer, _) = open("f")
-  writer.save(archive, true)
+  var (writer, held) = open("f")
+  writer.save(held, archive, true)
   _ = take writer
   expect load("f").archive == archive
 }
@@ -122,9 +122,9 @@ test "a read waits for an upload that's loading the file" {
 
 test "a later read goes on from the pages of one that failed" {
   var (writer, held) = open("f")
-  writer.save(first_records(2), false)
+  writer.save(held, first_records(2), false)
   bytes = io.read("f")
-  writer.refresh(edit held)
+  writer.check_and_recover(edit held)
   expect held == first_records(2) and io.read("f") == bytes
 }
 
@@ -141,7 +141,7 @@ test "a later read can save again, after a write fails and even its cleanup does
   faults: List<Int> = [each(0..8), each(0..3)]
   Fs.failing_changes = faults
   for next in [4, 400] {
-    writer.save(first_records(next), false) catch _ { break }
+    writer.save(held, first_records(next), false) catch _ { break }
     size = next
   }
 
@@ -149,15 +149,15 @@ test "a later read can save again, after a write fails and even its cleanup does
   if is_torn and faults == [1, 1] {
     // The library's cleanup stops with a byte added, which it then takes for someone else's change.
     // Only opening the file again gets past that, and a run mustn't let go of its lock.
-    expect writer.refresh(edit held) fails io.Error { reason: :changed, .. }
+    expect writer.check_and_recover(edit held) fails io.Error { reason: :changed, .. }
     _ = take writer
     (writer, held) = open("f")
   }
 
-  writer.refresh(edit held)
+  writer.check_and_recover(edit held)
   expect held == first_records(size)
 
-  writer.save(first_records(401), true)
+  writer.save(held, first_records(401), true)
   _ = take writer
   Disk.restart(each(0..4))
   expect load("f") == reading_of(401, true)
@@ -166,33 +166,33 @@ test "a later read can save again, after a write fails and even its cleanup does
 test "a later read fails if the file has been moved or removed" {
   var (writer, held) = open("f")
   if each(false, true) { io.rename("f", "g") } else { io.remove("f") }
-  expect writer.refresh(edit held) fails BadFile { name: "f", problem: :changed }
+  expect writer.check_and_recover(edit held) fails BadFile { name: "f", problem: :changed }
 }
 
 test "a change to any byte is found, even in a torn page, and not once it's undone" {
   save_pages([2, 4], true)
   _ = Fs.files["f"].pop()
   var (writer, held) = open("f")
-  if each(false, true) { writer.save(first_records(3), false) }
-  writer.refresh(edit held)
+  if each(false, true) { writer.save(held, first_records(3), false) }
+  writer.check_and_recover(edit held)
 
   at = each(0..io.read("f").size)
   Fs.files["f"][at] ^= 1
   changed = io.read("f")
-  expect writer.save(first_records(5), true) fails BadFile { name: "f", problem: :changed }
-  expect writer.refresh(edit held) fails BadFile { name: "f", problem: :changed }
+  expect writer.save(held, first_records(5), true) fails BadFile { name: "f", problem: :changed }
+  expect writer.check_and_recover(edit held) fails BadFile { name: "f", problem: :changed }
   expect io.read("f") == changed
 
   Fs.files["f"][at] ^= 1
-  writer.refresh(edit held)
-  writer.save(first_records(5), true)
+  writer.check_and_recover(edit held)
+  writer.save(held, first_records(5), true)
   writer.check()
 }
 
 test "a later read doesn't go on from pages that have been damaged since they were saved" {
   var (writer, held) = open("f")
-  for size in [2, 4] { writer.save(first_records(size), false) }
+  for size in [2, 4] { writer.save(held, first_records(size), false) }
   at = each(0, 60, io.read("f").size - 1)
   Fs.files["f"][at] ^= 1
-  expect writer.refresh(edit held) fails BadFile { .. }
+  expect writer.check_and_recover(edit held) fails BadFile { .. }
 }
