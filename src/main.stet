@@ -141,9 +141,7 @@ fn read_into(path: Path, source: Device, reads: ReadCount, period: Duration) -> 
   }
 
   // A receipt is only for a read that has just finished.
-  claim before print_saved(reading) {
-    last Device.read_log returned whole and reading == Reading { archive: whole, is_finished: true }
-  }
+  claim before print_saved(archive) { last Device.read_log returned whole and archive == whole }
 
   // A read only counts if the file is found intact after it.
   claim before print_saved(_) { is_last_read_checked() }
@@ -168,9 +166,7 @@ fn read_into(path: Path, source: Device, reads: ReadCount, period: Duration) -> 
       saved =
         source.read_log(saved, (archive, is_finished) => file.save(saved, archive, is_finished))
       file.check()
-      reading = Reading { archive: saved, is_finished: true }
-      if number < reads { print_saved(reading) }
-      saved = take reading.archive
+      if number < reads { print_saved(saved) }
     } catch e {
       // Whatever stopped the read, the records of a file that has been changed can't be counted.
       cause: LogLine = if e is io.Error { reason: :changed, .. } or is_found_changed(file) {
@@ -205,8 +201,8 @@ fn wait_until(due: MonotonicTime) {
 }
 
 // The line is flushed, as the run may go on for hours, and then be killed.
-fn print_saved(reading: Reading) {
-  Console.print(report.receipt("Saved", report.summarize(reading)))
+fn print_saved(archive: Archive) {
+  Console.print(report.receipt("Saved", report.summarize(archive, is_finished: true)))
   _ = Stdout.flush()
 }
 
@@ -248,9 +244,11 @@ fn run(options: Options) {
       (options.case_id is none or options.reads is not none)
         and saved_read.open returned _
         and last Device.read_log returned saved
-        and summary == report.summarize(Reading { archive: saved, is_finished: true })
+        and summary == report.summarize(saved, is_finished: true)
     } else {
-      any Desk.upload(_, _, uploaded, _) returned _ { summary == report.summarize(uploaded) }
+      any Desk.upload(_, _, uploaded, _) returned _ {
+        summary == report.summarize(uploaded.archive, uploaded.is_finished)
+      }
     }
   }
 
@@ -286,7 +284,7 @@ fn run(options: Options) {
     }
   }
 
-  if options.case_id is none or options.reads is not none { print_saved(reading) }
+  if options.case_id is none or options.reads is not none { print_saved(reading.archive) }
   (some(case_id), some(destination)) = (options.case_id, support) else return
 
   key_source: desk.KeySource = if options.file is none { :random } else { :contents }
@@ -294,7 +292,7 @@ fn run(options: Options) {
     fail Failure { trouble: if e.had_no_effect() { :refused } else { :unconfirmed }, cause: "{e}" }
   }
 
-  Console.print(report.receipt("Uploaded", report.summarize(reading)))
+  Console.print(report.receipt("Uploaded", report.summarize(reading.archive, reading.is_finished)))
 }
 
 fn main() -> u8 {

@@ -6,25 +6,25 @@ import ./archive { Archive, Gap, Reading, Record }
 pub data Summary { records: Int, missing: Int, overwritten: List<Gap>, partial: Bool = false }
 pub Summary is Json { omits_defaults = true }
 
-pub fn summarize(reading: Reading) -> Summary {
-  claim result.records == reading.archive.records.size
-  claim result.overwritten == reading.archive.gaps()
+pub fn summarize(archive: Archive, is_finished: Bool) -> Summary {
+  claim result.records == archive.records.size
+  claim result.overwritten == archive.gaps()
   claim result.missing == result.overwritten.sum(gap => gap.size)
-  claim result.partial == not reading.is_finished
+  claim result.partial == not is_finished
 
-  overwritten = reading.archive.gaps()
+  overwritten = archive.gaps()
   Summary {
-    records: reading.archive.records.size,
+    records: archive.records.size,
     missing: overwritten.sum(gap => gap.size),
     overwritten,
-    partial: not reading.is_finished,
+    partial: not is_finished,
   }
 }
 
 pub fn summary_json(reading: Reading) -> Text {
-  claim json.try_decode<Summary>(result) == summarize(reading)
+  claim json.try_decode<Summary>(result) == summarize(reading.archive, reading.is_finished)
 
-  json.encode(summarize(reading))
+  json.encode(summarize(reading.archive, reading.is_finished))
 }
 
 // The whole line of a record that has no other fields.

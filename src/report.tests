@@ -37,6 +37,6 @@ test "an unfinished read is marked in its summary and its receipt" {
   reading = Reading { archive, is_finished: false }
   expect summary_json(reading)
     == `{"records":2,"missing":1,"overwritten":[{"first":2,"last":2,"size":1}],"partial":true}`
-  expect receipt("Uploaded", summarize(reading))
+  expect receipt("Uploaded", summarize(archive, is_finished: false))
     == "Uploaded 2 records, with 1 record overwritten in 1 gap. The read is unfinished."
 }
