@@ -9,7 +9,6 @@ import cli
 import error
 import io
 import settings
-import system
 import tasks
 import ./archive { Archive, Reading }
 import ./desk { Desk }
@@ -168,14 +167,8 @@ fn read_into(path: Path, source: Device, reads: ReadCount, period: Duration) -> 
       file.check()
       if number < reads { print_saved(saved) }
     } catch e {
-      // Whatever stopped the read, the records of a file that has been changed can't be counted.
-      cause: LogLine = if e is io.Error { reason: :changed, .. } or is_found_changed(file) {
-        "{file.changed()}"
-      } else {
-        "{e}. {holdings(path, file.record_count)}"
-      }
-
-      failure = Failure { trouble: :stopped, cause }
+      disk_error: io.Error? = if e is io.Error(found) { found } else { none }
+      failure = Failure { trouble: :stopped, cause: file.explain_failure("{e}", disk_error) }
       if number == reads { fail failure }
       _ = failure.report()
     }
@@ -188,12 +181,6 @@ fn read_into(path: Path, source: Device, reads: ReadCount, period: Duration) -> 
 
 spec fn is_last_read_checked() -> Bool {
   after Device.read_log returned _ { saved_read.Writer.check returned _ }
-}
-
-// Returns false if the disk can't tell.
-fn is_found_changed(file: saved_read.Writer) -> Bool {
-  file.check() catch e { return e is saved_read.BadFile(_) }
-  false
 }
 
 fn wait_until(due: MonotonicTime) {
@@ -209,16 +196,12 @@ fn print_saved(archive: Archive) {
 fn load(path: Path, allows_partial: Bool) -> Reading {
   reading = saved_read.load(path) catch e { fail Failure { trouble: :bad_setting, cause: "{e}" } }
   if not (reading.is_finished or allows_partial) {
-    held = holdings(path, reading.archive.records.size)
+    held = saved_read.holdings(path, reading.archive.records.size)
     advice: LogLine = "Go on with --device, or upload it as it is with --partial"
     fail Failure { trouble: :unfinished, cause: "{held}. {advice}" }
   }
 
   reading
-}
-
-fn holdings(path: Path, record_count: Int) -> LogLine {
-  "{path.display()} holds {system.unquoted_line(record_count.with_noun("record"))}"
 }
 
 fn run(options: Options) {

@@ -2,6 +2,7 @@
 import crc
 import io
 import json { Json }
+import system
 import ./archive { Archive, Reading, Record }
 import ./frames
 import ./pager
@@ -166,7 +167,7 @@ fn open_to_append(path: Path) -> io.Appender {
 
 fn Writer.pages_end(self) -> Int { signature.size + @end.size }
 
-pub fn Writer.changed(self) -> BadFile { BadFile { name: @log.file.name, problem: :changed } }
+fn Writer.bad_file(self, problem: Problem) -> BadFile { BadFile { name: @log.file.name, problem } }
 
 // Fails if another program has changed the file's bytes, or its name no longer leads to it. It's
 // all read back, since a change can keep the size and the time, and a touch is harmless.
@@ -175,15 +176,15 @@ pub fn Writer.check(self) {
 
   var checksum: u64 = 0
   @log.file.read_with(max_bytes: @pages_end(), piece => checksum = crc.crc64(checksum, piece))
-  if checksum != @checksum { fail @changed() }
+  if checksum != @checksum { fail @bad_file(:changed) }
 
   if @tail is :known(tail) {
-    if @log.file.size() != @pages_end() + tail.size { fail @changed() }
-    if @log.file.read_exact(@pages_end(), tail.size) != tail { fail @changed() }
+    if @log.file.size() != @pages_end() + tail.size { fail @bad_file(:changed) }
+    if @log.file.read_exact(@pages_end(), tail.size) != tail { fail @bad_file(:changed) }
   }
 
-  named = io.stat(@path) else fail @changed()
-  if not named.is_same_file(@log.file.stat()) { fail @changed() }
+  named = io.stat(@path) else fail @bad_file(:changed)
+  if not named.is_same_file(@log.file.stat()) { fail @bad_file(:changed) }
 }
 
 // Checks the file before a later read, and recovers from any failure of the one before. `held` is
@@ -219,12 +220,11 @@ fn Writer.undo_failed_write(edit self) {
 
 // Returns the file's records, which have to be as many as were saved, and to begin with `held`.
 fn Writer.reload(self, held: Archive) -> Archive {
-  damaged = BadFile { name: @log.file.name, problem: :damaged }
-  bytes = pages_in(@log.file) else fail damaged
+  bytes = pages_in(@log.file) else fail @bad_file(:damaged)
   (reading, end) = parse(@log.file.name, bytes)
   records = reading.archive.records
   if end != @end or records.size != @record_count or not records.starts_with(held.records) {
-    fail damaged
+    fail @bad_file(:damaged)
   }
 
   reading.archive
@@ -278,4 +278,24 @@ pub fn Writer.save(edit self, held: Archive, archive: Archive, is_finished: Bool
   @checksum = crc.crc64(@checksum, frame)
   @tail = :known([])
   (@end, @record_count, @is_finished) = (end, archive.records.size, is_finished)
+}
+
+// Returns what to say of a read that failed with `cause`, which is `disk_error` if the disk gave
+// it. Whatever stopped the read, the records of a file that has been changed can't be counted.
+pub fn Writer.explain_failure(self, cause: LogLine, disk_error: io.Error?) -> LogLine {
+  if @was_changed(disk_error) { return "{@bad_file(:changed)}" }
+  "{cause}. {holdings(@path, @record_count)}"
+}
+
+// Whether another program has changed or removed the file. It's false if the disk can't tell.
+fn Writer.was_changed(self, disk_error: io.Error?) -> Bool {
+  // A write can find bytes added to the tail, which is then unknown, so `check` would miss them.
+  if disk_error?.reason is some(:changed) { return true }
+
+  @check() catch e { return e is BadFile(_) }
+  false
+}
+
+pub fn holdings(path: Path, record_count: Int) -> LogLine {
+  "{path.display()} holds {system.unquoted_line(record_count.with_noun("record"))}"
 }
