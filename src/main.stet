@@ -14,6 +14,7 @@ import ./archive { Archive, Reading }
 import ./desk { Desk }
 import ./device { Device }
 import ./pace { Turns }
+import ./pager
 import ./report
 import ./saved_read
 
@@ -105,8 +106,14 @@ fn read_whole(source: Device) -> Archive {
 }
 
 // Makes that many reads, each `period` after the one before began, and holds the file throughout.
-// The last read's outcome is the caller's to report, and the others' are printed here.
-fn read_into(path: Path, source: Device, reads: ReadCount, period: Duration) -> Archive {
+// If the last read fails, so does this. An earlier one's failure is only printed.
+fn read_into(
+  path: Path,
+  source: Device,
+  reads: ReadCount,
+  period: Duration,
+  prints_last_receipt: Bool,
+) -> Archive {
   // Each read goes on from just what the file holds.
   claim saved_read.open.calls.size <= 1
   claim before Device.read_log(_, from, _) {
@@ -150,7 +157,7 @@ fn read_into(path: Path, source: Device, reads: ReadCount, period: Duration) -> 
     fail Failure { trouble: :bad_setting, cause: "{e}" }
   }
 
-  for number in 1..=reads {
+  for number in 1..reads {
     invariant wait_until.calls.size == number - 1
     invariant saved_read.Writer.check_and_recover.calls.size == max(number - 2, 0)
     invariant every saved_read.open returned opened {
@@ -161,22 +168,35 @@ fn read_into(path: Path, source: Device, reads: ReadCount, period: Duration) -> 
 
     next_due = Clock.monotonic() + period
     {
-      if number > 1 { file.check_and_recover(edit saved) }
-      saved =
-        source.read_log(saved, (archive, is_finished) => file.save(saved, archive, is_finished))
-      file.check()
-      if number < reads { print_saved(saved) }
-    } catch e {
-      disk_error: io.Error? = if e is io.Error(found) { found } else { none }
-      failure = Failure { trouble: :stopped, cause: file.explain_failure("{e}", disk_error) }
-      if number == reads { fail failure }
+      read_once(edit file, edit saved, source, is_first: number == 1)
+      print_saved(saved)
+    } catch failure {
       _ = failure.report()
     }
 
-    if number < reads { wait_until(next_due) }
+    wait_until(next_due)
   }
 
+  read_once(edit file, edit saved, source, is_first: reads == 1)
+
+  // The file is let go first, so that whoever sees the last receipt can use it.
+  _ = take file
+  if prints_last_receipt { print_saved(saved) }
   saved
+}
+
+// Makes one read into the file, which goes on from `saved`, and brings that up to date.
+fn read_once(edit file: saved_read.Writer, edit saved: Archive, source: Device, is_first: Bool) {
+  proved require pager.has_no_long_jump(saved.records)
+
+  {
+    if not is_first { file.check_and_recover(edit saved) }
+    saved = source.read_log(saved, (archive, is_finished) => file.save(saved, archive, is_finished))
+    file.check()
+  } catch e {
+    disk_error: io.Error? = if e is io.Error(found) { found } else { none }
+    fail Failure { trouble: :stopped, cause: file.explain_failure("{e}", disk_error) }
+  }
 }
 
 spec fn is_last_read_checked() -> Bool {
@@ -217,7 +237,7 @@ fn run(options: Options) {
       and (key_source is :contents) == (options.file is not none)
   }
 
-  claim before read_into(_, _, reads, period) {
+  claim before read_into(_, _, reads, period, _) {
     reads == (options.reads else 1) and period == (options.period else 0s)
   }
 
@@ -258,16 +278,18 @@ fn run(options: Options) {
   reading = with Turns = pace.one_turn_in(options.interval) {
     match (source, options.file?.path()) {
       (some(device), none) => Reading { archive: read_whole(device), is_finished: true }
-      (some(device), some(path)) => Reading {
-        archive: read_into(path, device, options.reads else 1, options.period else 0s),
-        is_finished: true,
+      (some(device), some(path)) => {
+        // A single read that's uploaded at once only gets the upload's receipt.
+        prints_last_receipt = options.case_id is none or options.reads is not none
+        (reads, period) = (options.reads else 1, options.period else 0s)
+        archive = read_into(path, device, reads, period, prints_last_receipt)
+        Reading { archive, is_finished: true }
       }
       (none, some(path)) => load(path, options.partial)
       (none, none) => panic("the options name a device or a file")
     }
   }
 
-  if options.case_id is none or options.reads is not none { print_saved(reading.archive) }
   (some(case_id), some(destination)) = (options.case_id, support) else return
 
   key_source: desk.KeySource = if options.file is none { :random } else { :contents }
