@@ -132,6 +132,21 @@ test "reads go on once a changed byte is put back, or a moved file is moved back
   })
 }
 
+test "a file that's changed while a read waits for its first page isn't written to" {
+  with_services(() => {
+    prepare(:finished)
+    Peers.flash.write(5)
+    script_device([FakeResponse { body: Peers.flash.serve(4), delay_ms: 1000 }])
+    process = start_command(repeated(""))
+    expect becomes_true(1s, () => Peers.device_calls.size == 1)
+    meddle(:flip(60))
+    changed = read_file_bytes("F")
+
+    expect process.wait_for_exit(5s) == 1 and process.stderr() == changed_message
+    expect read_file_bytes("F") == changed
+  })
+}
+
 fn reads_ended(process: HostProcess) -> Int {
   process.stdout().count("Saved") + process.stderr().lines().size
 }
