@@ -61,15 +61,15 @@ These are the ones that neither SPEC.md nor README.md gives.
 ### Requests and uploads
 - A page or an upload is tried up to five times, after a lost connection, a timeout, or a 429, 500,
   502, 503 or 504. A page may be up to 16 MiB, and the desk may be silent for a minute.
-- A page that has no length and isn't whole JSON counts as a lost connection. So does an early 201 or
-  204, from a desk that then stops taking the form.
-- A 2xx other than 201 or 204 from the desk, whose headers are over 256 KiB, may be a web page, so it
-  ends the run with 4.
+- A page that has no length and isn't whole JSON counts as a lost connection. So does an early 201
+  or 204, from a desk that then stops taking the form.
+- A 2xx other than 201 or 204 from the desk, whose headers are over 256 KiB, may be a web page, so
+  it ends the run with 4.
 - Redirects aren't followed. One from the device fails the read, and one from the desk leaves the
   upload unconfirmed.
 - Each run keeps its own pace. It's for the device to slow two technicians, by answering 429.
-- The interval follows any wait that the device asks for. A wait of over 10 s is announced, and a 429
-  gets at least a second.
+- The interval follows any wait that the device asks for. A wait of over 10 s is announced, and a
+  429 gets at least a second.
 - A desk that asks for minutes of waiting ends the run.
 - A FILE's key comes from the case, the summary and the archive alone. So two files that hold the
   same are filed once in a case.
@@ -94,7 +94,7 @@ These are the ones that neither SPEC.md nor README.md gives.
 - The log is held in memory. Without `--file` it's never saved, so after a failure the next run
   reads it again, and files a new upload.
 - `--interval` is ignored without `--device`.
-- A read begins when it's due, even if its first request then has to wait for the device. Setting the
-  machine's clock doesn't change when that is.
+- A read begins when it's due, even if its first request then has to wait for the device. Setting
+  the machine's clock doesn't change when that is.
 - If a receipt can't be printed, the run goes on, and the exit code is 101 even if the desk has the
   upload. But a closed pipe ends the run at the next receipt, with 141.
