@@ -1,5 +1,5 @@
-# A device and a desk for README.md's examples, which stop after ten minutes. This has no #! line,
-# so that `stet test --scripts` doesn't run it.
+# A device and a desk for README.md's first example, which stop after ten minutes. This has no #!
+# line, so that `stet test --scripts` doesn't run it.
 import time
 
 from fakes import Desk, Device, parts_of
