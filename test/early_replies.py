@@ -7,7 +7,7 @@ from program import receipt, run
 
 
 class RememberingDesk(Desk):
-    """Files the first upload, but that reply is lost. It answers a repeat from the headers alone."""
+    """Files the first upload, but that reply is lost. It answers a repeat from its headers."""
 
     def __init__(self):
         self.keys = set()
